@@ -1,0 +1,105 @@
+// These tests run the real main on a simulated network, disk and clock.
+import tasks
+import server/scenarios { checkpoint, send_sigterm, start, wait, write_bytes }
+
+with scenarios
+
+const players: List<Text> = ["ann", "bo", "cy", "di"]
+const arguments: List<Text> = ["--listen", "127.0.0.1:8090", "--tokens", "tokens"]
+
+fn hello(name: Str) -> Text { "hello the-secret-token-of-{name}" }
+
+fn with_server(scenario: fn()) {
+  tokens = players.map(name => "{name} 0 the-secret-token-of-{name}\n").join("")
+  scenarios.run(
+    main,
+    settings: arguments.map(word => word[..]),
+    files: [("tokens", tokens)],
+    scenario,
+  )
+}
+
+// Sends a line on the named connection, which stays open, and returns the lines that then arrive.
+fn send(connection: Str, line: Str) -> Text {
+  write_bytes(connection, "{line}\n", 5s).bytes().utf8_lossy().trim_end()
+}
+
+// Returns the lines that have arrived without being asked for.
+fn receive(connection: Str) -> Text {
+  write_bytes(connection, "", 200ms).bytes().utf8_lossy().trim_end()
+}
+
+// Signs a player in, on a connection that has their name.
+fn sign_in(name: Str) { expect send(name, hello(name)) == "ok {name}" }
+
+// ## Connections
+
+test "nothing works without a good token" {
+  with_server(() => {
+    (line, goodbye) = each(("ping", "bye bad_command\n"), ("hello guess", "bye bad_token\n"))
+    reply = write_bytes("stranger", "{line}\n{hello("ann")}\n", 1s)
+    expect reply.bytes() == goodbye
+    expect reply.is_closed()
+  })
+}
+
+test "a line that isn't a request closes the connection" {
+  with_server(() => {
+    sign_in("ann")
+    (line, goodbye) = each(("dance", "bye bad_command\n"), ("x".repeat(20_000), "bye too_long\n"))
+    reply = write_bytes("ann", "ping\n{line}\nping\n", 1s)
+    expect reply.bytes() == "ok\n{goodbye}"
+    expect reply.is_closed()
+  })
+}
+
+test "a player's newest connection replaces the one before" {
+  with_server(() => {
+    sign_in("ann")
+    expect send("laptop", hello("ann")) == "ok ann"
+    expect receive("ann") == "bye replaced"
+    expect send("laptop", "ping") == "ok"
+  })
+}
+
+test "when a player signs in three times at once, one connection is left" {
+  with_server(() => {
+    heard = simulate(only: [], () => tasks.map_index(3, i => {
+      send("device-{i}", hello("ann")) + receive("device-{i}")
+    }))
+
+    expect heard.count(text => text == "ok ann") == 1
+    expect heard.count(text => text.ends_with("bye replaced")) == 2
+  })
+}
+
+test "a silent client is dropped after a minute, and a ping puts that off" {
+  with_server(() => {
+    sign_in("ann")
+    wait(50s)
+    expect send("ann", "ping") == "ok"
+    wait(50s)
+    expect receive("ann") == ""
+    wait(11s)
+    expect receive("ann") == "bye idle"
+  })
+}
+
+test "a shutdown doesn't wait for an idle client" {
+  with_server(() => {
+    sign_in("ann")
+    since = checkpoint()
+    send_sigterm()
+    expect since.exit_codes() == [0]
+    expect checkpoint().at - since.at < 1000
+    expect receive("ann") == "bye shutdown"
+  })
+}
+
+test "the broker won't start with a name that nobody could block" {
+  scenarios.run(main, autostart: false, files: [("tokens", "Ann 0 a-long-secret-token\n")], () => {
+    since = checkpoint()
+    start(arguments)
+    expect since.exit_codes() == [2]
+  })
+}

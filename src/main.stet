@@ -5,14 +5,17 @@ import system
 import tasks
 import server/config
 import server/listener
+import server/saved_state
 import ./hub { Live }
 import ./names { Name }
+import ./saved { database }
 import ./talk
 
 // Tells each player which of their friends' parties they can join.
 data Options is cli.Cli {
   listen: net.Address,  // where clients connect
   tokens: cli.File,     // a file with a line for each player: NAME 0 TOKEN
+  data: cli.File?,      // the folder for friends and blocks (data by default)
 }
 
 fn read_tokens(file: Path) -> config.Tokens {
@@ -26,19 +29,24 @@ fn read_tokens(file: Path) -> config.Tokens {
   tokens
 }
 
+fn serve(address: net.Address, tokens: config.Tokens) {
+  has_listened = listener.serve(
+    address.host,
+    address.port,
+    talk.options,
+    port => Console.line("listening on {address.line_with_port(port)}"),
+    connection => talk.handle_connection(edit connection, tokens),
+    talk.send_goodbye,
+  )
+  if not has_listened { tasks.quit(1) }
+}
+
 fn main() {
-  system.private_file_modes()  // so that this machine's other users can't read what it saves
+  system.private_file_modes()  // so that this machine's other users can't read who blocked whom
   options = cli.read<Options>("broker")
   tokens = read_tokens(options.tokens.path())
-  with Live = hub.new() {
-    has_listened = listener.serve(
-      options.listen.host,
-      options.listen.port,
-      talk.options,
-      port => Console.line("listening on {options.listen.line_with_port(port)}"),
-      connection => talk.handle_connection(edit connection, tokens),
-      talk.send_goodbye,
-    )
-    if not has_listened { tasks.quit(1) }
+  data: Path = options.data?.path() else "data"
+  with saved_state.Store = database.open_in(data, saved_state.Options {}), Live = hub.new() {
+    database.upkeep().run(() => serve(options.listen, tokens))
   }
 }

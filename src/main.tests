@@ -1,6 +1,8 @@
 // These tests run the real main on a simulated network, disk and clock.
 import tasks
-import server/scenarios { checkpoint, send_sigterm, start, wait, write_bytes }
+import server/scenarios {
+  checkpoint, close, power_loss, send_sigterm, set_disk_fault, start, wait, write_bytes,
+}
 
 with scenarios
 
@@ -101,5 +103,49 @@ test "the broker won't start with a name that nobody could block" {
     since = checkpoint()
     start(arguments)
     expect since.exit_codes() == [2]
+  })
+}
+
+// ## Friends and blocks
+
+test "a player's friends and blocks are their own, and survive a power failure" {
+  with_server(() => {
+    sign_in("ann")
+    for line in ["friend di", "friend cy", "friend bo", "block cy", "block eve", "unblock eve"] {
+      expect send("ann", line) == "ok"
+    }
+
+    power_loss()
+    close("ann")
+    start([])
+    for name in ["ann", "cy"] { sign_in(name) }
+    expect send("ann", "friends\nblocks") == "ok bo di\nok cy"
+    expect send("cy", "friends\nblocks") == "ok\nok"
+  })
+}
+
+test "a change of contacts that's refused changes nothing" {
+  with_server(() => {
+    sign_in("ann")
+    expect send("ann", "block bo") == "ok"
+    expect send("ann", "friend bo") == "error blocked_by_you"
+    expect send("ann", "block ann") == "error yourself"
+
+    set_disk_fault(:full)
+    expect send("ann", "unblock bo") == "error try_again"
+    expect send("ann", "friends\nblocks") == "ok\nok bo"
+    expect send("ann", "block Cy") == "bye bad_name"
+  })
+}
+
+test "whatever fails, a confirmed block is kept" {
+  with_server(() => {
+    sign_in("ann")
+    expect send("ann", "friend bo") == "ok"
+    reply = simulate(() => send("ann", "block bo"))
+
+    expect send("laptop", hello("ann")) == "ok ann"
+    lists = send("laptop", "friends\nblocks")
+    expect lists == "ok\nok bo" or (lists == "ok bo\nok" and reply != "ok")
   })
 }

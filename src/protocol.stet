@@ -1,9 +1,11 @@
 // Parses the lines that clients send. README.md describes them.
+import ./contacts { Action, Relation }
+import ./names { Name }
 
-pub type Request = ping
+pub type Request = ping | change_contact(Action, Name) | list_contacts(Relation)
 
 // Why a line can't be accepted. The client is told the case's name.
-pub type BadLine = bad_command
+pub type BadLine = bad_command | bad_name
 
 fn words_of(line: [u8]) -> List<Str> {
   text = line.utf8() else fail BadLine.bad_command
@@ -19,6 +21,12 @@ pub fn parse_hello(line: [u8]) -> Text {
 pub fn parse_request(line: [u8]) -> Request {
   match words_of(line) {
     ["ping"] => :ping
+    ["friends"] => :list_contacts(:friend)
+    ["blocks"] => :list_contacts(:blocked)
+    [verb, other] => {
+      action = Action.from_name(verb) else fail BadLine.bad_command
+      :change_contact(action, Name.of(other) else fail BadLine.bad_name)
+    }
     else => fail BadLine.bad_command
   }
 }

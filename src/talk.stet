@@ -1,13 +1,16 @@
 // Handles one connection: it signs a player in, and then answers their requests.
+import error
 import net
 import shared_state
 import tasks
 import server/auth_throttle
 import server/config
 import server/listener
+import ./contacts { Action, Refusal }
 import ./hub { Live, Login, Replaced }
 import ./names { Name }
 import ./protocol { BadLine, Request }
+import ./saved
 
 const max_hello_size = 1024
 const max_line_size = 16 << 10
@@ -62,14 +65,34 @@ fn serve_player(edit connection: listener.Connection, name: Name) {
 
     if not shared_state.read(Live, live => live.is_current(online.login)) { fail Replaced {} }
     request = protocol.parse_request(line else continue)
-    connection.send("{respond(request)}\n")
+    connection.send("{respond(online.login, request)}\n")
   }
 }
 
-fn respond(request: Request) -> Text {
+fn respond(login: Login, request: Request) -> Text {
   match request {
     :ping => "ok"
+    :change_contact(action, other) => change_contact(login.name, action, other)
+    :list_contacts(relation) => {
+      var reply = "ok"
+      for name in saved.contacts_of(login.name).with_relation(relation) { reply.add(" {name}") }
+      reply
+    }
   }
+}
+
+fn change_contact(player: Name, action: Action, other: Name) -> Text {
+  saved.change_contact(player, action, other) catch e {
+    match e {
+      Refusal(reason) => return "error {reason.name}"
+      error.Error(failure) => {
+        Log.line("can't save a change of contacts: {failure}")
+        return "error try_again"
+      }
+    }
+  }
+
+  "ok"
 }
 
 // The listener calls this whenever a connection ends, unless handle_connection returned normally.

@@ -1,0 +1,25 @@
+// What the broker knows about a player who is online.
+import ./contacts { Contacts }
+import ./names { Name }
+
+pub const max_party_size = 16
+
+// Who may join a party that this player is in.
+pub type Privacy =
+  | open       // their friends, with any companions
+  | friends    // only parties made up of their friends
+  | closed     // nobody
+  | invisible  // nobody, and they seem to be offline
+
+pub type Places = Int where 1 <= it <= max_party_size
+
+// What a client publishes.
+pub data Presence {
+  party: List<Name>,  // This includes the player. It's sorted, so that members' lists can be equal.
+  places: Places,     // The largest party that the player's mode allows.
+  version: Text,
+  maps: Set<Text>,
+  privacy: Privacy,
+}
+
+pub data Player { name: Name, presence: Frozen<Presence>, contacts: Frozen<Contacts> }

@@ -1,4 +1,4 @@
 # Friends You Can Join
 
 A game presence broker. It tells each player which friends' parties have room for them and their
-companions. So far, players can only sign in and keep their friends and blocks.
+companions.

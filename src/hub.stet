@@ -1,7 +1,15 @@
-// Who is signed in right now. Nothing here is saved, and nothing here waits.
-import shared_state { SharedState, Table, Tx, Visitor }
+// Who is signed in right now, and which of their answers may have changed. Nothing here is saved,
+// and nothing here waits.
+//
+// A change only marks answers as stale. Each watcher's own connection works them out again when
+// it's ready to send, so a slow client skips to the latest answers, and holds nobody up.
+import shared_state { KeyQueue, SharedState, Table, Tx, Visitor }
 import tasks
+import ./contacts { Contacts }
+import ./directory { Directory }
+import ./joining { Answer }
 import ./names { Name }
+import ./players { Player, Presence }
 
 const news = tasks.Notify.new()
 
@@ -10,34 +18,129 @@ pub shared port Live = SharedState<Hub>
 // One connection's hold on a player's name. It's void once that player signs in again.
 pub type Login { pub readonly name: Name, id: Int }
 
-data Session { login_id: Int }
+// A player who hasn't published yet seems to be offline, and gets no notices.
+data Session { login_id: Int, contacts: Frozen<Contacts>, presence: Frozen<Presence>? = none }
 
-pub type Hub { sessions: Table<Name, Session> = Table(), logins: Int = 0 }
+pub type Hub {
+  sessions: Table<Name, Session> = Table(),
+  directory: Directory = Directory(),
+  stale: Table<Name, KeyQueue<Name>> = Table(),  // For each watcher, the friends to look at again.
+  logins: Int = 0,
+}
 
 // The connection's player has signed in on another one.
 pub data Replaced {}
 
-fn Hub.visit_tables(edit self, edit visitor: Visitor) { @sessions.visit(edit visitor) }
+fn Hub.visit_tables(edit self, edit visitor: Visitor) {
+  @sessions.visit(edit visitor)
+  @directory.visit_tables(edit visitor)
+  @stale.visit_with_rows(edit visitor, visit_names)
+}
+
+fn visit_names(edit queue: KeyQueue<Name>, edit visitor: Visitor) { queue.visit(edit visitor) }
 
 pub fn new() -> SharedState<Hub> { shared_state.new(Hub {}, Hub.visit_tables) }
-
-// This is woken when `has_news` may have become true for that player.
-pub fn news_for(name: Name) -> tasks.Notify { news.derive_from_text(name) }
 
 pub fn Hub.is_current(self, login: Login) -> Bool {
   @sessions.get(login.name) is some(session) and session.login_id == login.id
 }
 
-pub fn Hub.has_news(self, login: Login) -> Bool { not @is_current(login) }
+fn Hub.player(self, name: Name) -> Player? {
+  session = try @sessions.get(name)
+  Player { name, presence: try session.presence, contacts: session.contacts }
+}
+
+// ## Changes
 
 // The newest connection wins, so a player whose last one went dead isn't locked out.
-pub fn Hub.sign_in(edit self, edit tx: Tx, name: Name) -> Login {
+pub fn Hub.sign_in(edit self, edit tx: Tx, name: Name, contacts: Frozen<Contacts>) -> Login {
   @logins += 1
-  @sessions.put(name, Session { login_id: @logins })
+  @set_session(edit tx, name, Session { login_id: @logins, contacts })
   tx.wake_all(news_for(name))
   Login { name, id: @logins }
 }
 
-pub fn Hub.sign_out(edit self, login: Login) {
-  if @is_current(login) { @sessions.remove(login.name) }
+pub fn Hub.sign_out(edit self, edit tx: Tx, login: Login) {
+  if @is_current(login) { @set_session(edit tx, login.name, none) }
+}
+
+pub fn Hub.publish(edit self, edit tx: Tx, login: Login, presence: Frozen<Presence>) {
+  if not @is_current(login) { fail Replaced {} }
+  @set_session(edit tx, login.name, Session { ..@sessions.at(login.name), presence })
+}
+
+// This takes no Login, since a connection may be replaced while it saves a block, and the block
+// has to reach the new one.
+pub fn Hub.set_contacts(edit self, edit tx: Tx, name: Name, contacts: Frozen<Contacts>) {
+  session = @sessions.get(name) else return
+  @set_session(edit tx, name, Session { ..session, contacts })
+}
+
+// Every change to a session goes through here. It affects both the party and the friends that the
+// player had, and those that they have now.
+fn Hub.set_session(edit self, edit tx: Tx, name: Name, latest: Session?) {
+  @mark_dependents(edit tx, name)
+  match latest {
+    some(session) => @sessions.put(name, session)
+    none => @sessions.remove(name)
+  }
+
+  player = @player(name)
+  @directory.update(name, player)
+  if player is none { @stale.remove(name) }
+  @mark_dependents(edit tx, name)
+}
+
+// Marks each answer that depends on this player: those that their party sees, and those about it.
+fn Hub.mark_dependents(edit self, edit tx: Tx, name: Name) {
+  player = @player(name) else return
+  if player.presence.privacy is :invisible {
+    // Nobody else is even woken.
+    for friend in player.contacts.with_relation(:friend) { @mark(edit tx, name, friend) }
+    return
+  }
+
+  for member_name in player.presence.party {
+    member = @player(member_name) else continue
+    if member.presence.party != player.presence.party { continue }
+    for friend in member.contacts.with_relation(:friend) {
+      @mark(edit tx, member_name, friend)
+      if @is_watching(friend, member_name) { @mark(edit tx, friend, member_name) }
+    }
+  }
+}
+
+fn Hub.is_watching(self, watcher: Name, friend: Name) -> Bool {
+  session = @sessions.get(watcher) else return false
+  session.presence is not none and session.contacts.has_friend(friend)
+}
+
+fn Hub.mark(edit self, edit tx: Tx, watcher: Name, friend: Name) {
+  if not @stale.has(watcher) { tx.wake_all(news_for(watcher)) }
+  @stale.get_or_insert(watcher, KeyQueue()).push_back(friend)
+}
+
+// ## News
+
+// This is woken when `has_news` may have become true for that player.
+pub fn news_for(name: Name) -> tasks.Notify { news.derive_from_text(name) }
+
+pub fn Hub.has_news(self, login: Login) -> Bool { not @is_current(login) or @stale.has(login.name) }
+
+// Returns the latest of each answer that may have changed, or none for someone who is no longer a
+// friend. They're sorted by name, so that their order says nothing about what changed them.
+pub fn Hub.take_news(edit self, login: Login) -> List<(Name, Answer?)> {
+  if not @is_current(login) { fail Replaced {} }
+  stale = @stale.get(login.name)?.keys() else return []
+  @stale.remove(login.name)
+  watcher = @player(login.name) else panic("only a player who has published has stale answers")
+  stale.sorted().map(name => {
+    answer = if watcher.contacts.has_friend(name) {
+      some(@directory.answer(watcher, name))
+    } else {
+      none
+    }
+
+    (name, answer)
+  })
 }

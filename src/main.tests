@@ -34,6 +34,23 @@ fn receive(connection: Str) -> Text {
 // Signs a player in, on a connection that has their name.
 fn sign_in(name: Str) { expect send(name, hello(name)) == "ok {name}" }
 
+fn publish(
+  party: Str = "",
+  mode: Str = "squad",
+  version: Str = "1",
+  maps: Str = "dust",
+  privacy: Str = "open",
+) -> Text {
+  "publish party={party} mode={mode} version={version} maps={maps} privacy={privacy}"
+}
+
+// Signs a player in, makes their friends and publishes. Their own first notices are discarded.
+fn arrive(name: Str, friends: [Str], presence: Text = publish()) {
+  sign_in(name)
+  for friend in friends { expect send(name, "friend {friend}") == "ok" }
+  expect send(name, presence).starts_with("ok")
+}
+
 // ## Connections
 
 test "nothing works without a good token" {
@@ -48,7 +65,7 @@ test "nothing works without a good token" {
 test "a line that isn't a request closes the connection" {
   with_server(() => {
     sign_in("ann")
-    (line, goodbye) = each(("dance", "bye bad_command\n"), ("x".repeat(20_000), "bye too_long\n"))
+    (line, goodbye) = each(("dance", "bye bad_command\n"), ("x".repeat(32_769), "bye too_long\n"))
     reply = write_bytes("ann", "ping\n{line}\nping\n", 1s)
     expect reply.bytes() == "ok\n{goodbye}"
     expect reply.is_closed()
@@ -147,5 +164,80 @@ test "whatever fails, a confirmed block is kept" {
     expect send("laptop", hello("ann")) == "ok ann"
     lists = send("laptop", "friends\nblocks")
     expect lists == "ok\nok bo" or (lists == "ok bo\nok" and reply != "ok")
+  })
+}
+
+// ## Notices
+
+test "a watcher is told when an answer changes, and only then" {
+  with_server(() => {
+    sign_in("ann")
+    expect send("ann", "friend cy\nfriend bo") == "ok\nok"
+    expect send("ann", publish()) == "ok\nnotice bo offline\nnotice cy offline"
+
+    arrive("bo", ["ann"])
+    expect receive("ann") == "notice bo joinable"
+    for (line, heard) in [
+      (publish(mode: "duo", maps: "port,dust"), ""),
+      (publish(mode: "solo"), "notice bo full"),
+      (publish(mode: "solo", version: "2"), ""),
+      (publish(version: "2"), "notice bo version"),
+      (publish(maps: "port"), "notice bo maps"),
+      (publish(privacy: "closed"), "notice bo unavailable"),
+      (publish(privacy: "invisible"), "notice bo offline"),
+      (publish(privacy: "friends"), "notice bo joinable"),
+    ] {
+      expect send("bo", line).starts_with("ok")
+      expect receive("ann") == heard
+    }
+
+    expect send("ann", "unfriend bo") == "ok"
+    expect receive("bo") == "notice ann offline"
+    expect send("ann", "friend bo") == "ok\nnotice bo joinable"
+  })
+}
+
+test "two watchers get their own answers about one party" {
+  with_server(() => {
+    arrive("ann", ["cy"], publish(party: "bo"))
+    arrive("bo", [], publish(party: "ann"))
+    arrive("di", ["cy"])
+    arrive("cy", ["ann", "di"], publish(mode: "duo"))
+    expect receive("ann") == "notice cy full"
+    expect receive("di") == "notice cy joinable"
+  })
+}
+
+test "a companion's block, a host's block and a closed party are all shown alike" {
+  with_server(() => {
+    arrive("ann", ["cy"], publish(party: "bo"))
+    arrive("bo", [], publish(party: "ann"))
+    arrive("cy", ["ann"])
+    expect receive("ann") == "notice cy joinable"
+
+    (who, line) = each(
+      ("bo", "block cy"),
+      ("cy", "block bo"),
+      ("bo", "block ann"),
+      ("cy", publish(privacy: "closed")),
+    )
+    expect send(who, line).starts_with("ok")
+    expect receive("ann") == "notice cy unavailable"
+  })
+}
+
+test "however a player's connection ends, they go offline" {
+  with_server(() => {
+    arrive("bo", ["ann"])
+    wait(30s)
+    arrive("ann", ["bo"])
+    match each(0..4) {
+      0 => close("bo")
+      1 => wait(40s)
+      2 => expect send("bo", publish(privacy: "hidden")).ends_with("bye bad_privacy")
+      else => expect send("laptop", hello("bo")) == "ok bo"
+    }
+
+    expect receive("ann") == "notice bo offline"
   })
 }

@@ -1,8 +1,11 @@
 // Parses the lines that clients send. README.md describes them.
 import ./contacts { Action, Relation }
+import ./modes { Modes }
 import ./names { Name }
+import ./players { Presence }
+import ./publishing
 
-pub type Request = ping | change_contact(Action, Name) | list_contacts(Relation)
+pub type Request = ping | publish(Presence) | change_contact(Action, Name) | list_contacts(Relation)
 
 // Why a line can't be accepted. The client is told the case's name.
 pub type BadLine = bad_command | bad_name
@@ -18,9 +21,11 @@ pub fn parse_hello(line: [u8]) -> Text {
   token
 }
 
-pub fn parse_request(line: [u8]) -> Request {
-  match words_of(line) {
+pub fn parse_request(player: Name, line: [u8], modes: Modes) -> Request {
+  words = words_of(line)
+  match words {
     ["ping"] => :ping
+    ["publish", ..] => :publish(publishing.parse(player, words[1..], modes))
     ["friends"] => :list_contacts(:friend)
     ["blocks"] => :list_contacts(:blocked)
     [verb, other] => {

@@ -1,4 +1,5 @@
-// Handles one connection: it signs a player in, and then answers their requests.
+// Handles one connection: it signs a player in, and then answers their requests and sends their
+// notices.
 import error
 import net
 import shared_state
@@ -6,14 +7,17 @@ import tasks
 import server/auth_throttle
 import server/config
 import server/listener
+import ./board { Board }
 import ./contacts { Action, Refusal }
 import ./hub { Live, Login, Replaced }
+import ./modes { Modes }
 import ./names { Name }
 import ./protocol { BadLine, Request }
+import ./publishing { BadPresence }
 import ./saved
 
 const max_hello_size = 1024
-const max_line_size = 16 << 10
+const max_line_size = 32 << 10
 const hello_timeout = 10s
 
 // A client that has crashed stays on its friends' lists for this long.
@@ -29,9 +33,15 @@ pub const options: listener.Options = listener.Options {
 // However the connection ends, even in a panic, its player goes offline.
 unique type Online { login: Login } cleanup sign_out(login)
 
-fn sign_out(login: Login) { shared_state.change(Live, (live, _) => live.sign_out(login)) }
+fn sign_out(login: Login) {
+  shared_state.change(Live, (live, tx) => live.sign_out(edit tx, login))
+}
 
-pub fn handle_connection(edit connection: listener.Connection, tokens: config.Tokens) {
+pub fn handle_connection(
+  edit connection: listener.Connection,
+  tokens: config.Tokens,
+  modes: Modes,
+) {
   connection.mark_idle()
   hello = connection.read_line(max_hello_size)
   token = protocol.parse_hello(hello) catch e { return connection.send("bye {e.name}\n") }
@@ -43,8 +53,12 @@ pub fn handle_connection(edit connection: listener.Connection, tokens: config.To
 
   if not config.has_memory_for_growth() { fail listener.EndReason.full }
   connection.idle_timeout = silence_timeout
-  serve_player(edit connection, name) catch e {
+
+  // A line that can't be understood ends the connection. Otherwise friends would go on seeing a
+  // presence that the player has tried to replace.
+  serve_player(edit connection, name, modes) catch e {
     match e {
+      BadPresence(reason) => connection.send("bye {reason.name}\n")
       BadLine(reason) => connection.send("bye {reason.name}\n")
       Replaced(_) => connection.send("bye replaced\n")
       listener.EndReason(reason) => fail reason
@@ -52,26 +66,44 @@ pub fn handle_connection(edit connection: listener.Connection, tokens: config.To
   }
 }
 
-fn serve_player(edit connection: listener.Connection, name: Name) {
-  online = Online { login: shared_state.change(Live, (live, tx) => live.sign_in(edit tx, name)) }
+fn serve_player(edit connection: listener.Connection, name: Name, modes: Modes) {
+  contacts = Frozen.of(saved.contacts_of(name))
+  login = shared_state.change(Live, (live, tx) => live.sign_in(edit tx, name, contacts))
+  online = Online { login }
   connection.send("ok {name}\n")
+
+  var shown = Board()
   loop {
+    send_notices(edit connection, online.login, edit shown)
     connection.mark_idle()
     line = connection.read_line_or(
       max_line_size,
       hub.news_for(name),
-      () => shared_state.read(Live, live => live.has_news(online.login)),
-    )
+      () => shared_state.read(Live, live => live.has_news(login)),
+    ) else continue
 
-    if not shared_state.read(Live, live => live.is_current(online.login)) { fail Replaced {} }
-    request = protocol.parse_request(line else continue)
-    connection.send("{respond(online.login, request)}\n")
+    if not shared_state.read(Live, live => live.is_current(login)) { fail Replaced {} }
+    connection.send("{respond(login, protocol.parse_request(name, line, modes))}\n")
   }
+}
+
+fn send_notices(edit connection: listener.Connection, login: Login, edit shown: Board) {
+  var notices = ""
+  for (name, latest) in shared_state.change(Live, (live, _) => live.take_news(login)) {
+    if shown.update(name, latest) is some(answer) { notices.add("notice {name} {answer.name}\n") }
+  }
+
+  if not notices.is_empty() { connection.send(notices) }
 }
 
 fn respond(login: Login, request: Request) -> Text {
   match request {
     :ping => "ok"
+    :publish(published) => {
+      presence = Frozen.of(published)
+      shared_state.change(Live, (live, tx) => live.publish(edit tx, login, presence))
+      "ok"
+    }
     :change_contact(action, other) => change_contact(login.name, action, other)
     :list_contacts(relation) => {
       var reply = "ok"
@@ -82,17 +114,22 @@ fn respond(login: Login, request: Request) -> Text {
 }
 
 fn change_contact(player: Name, action: Action, other: Name) -> Text {
+  var reply = "ok"
   saved.change_contact(player, action, other) catch e {
     match e {
       Refusal(reason) => return "error {reason.name}"
       error.Error(failure) => {
         Log.line("can't save a change of contacts: {failure}")
-        return "error try_again"
+        reply = "error try_again"  // It may still have been saved, so the hub is updated anyway.
       }
     }
   }
 
-  "ok"
+  // Nothing waits between this read and the hub's change, so the hub never gets older contacts
+  // after newer ones. The same goes for signing in.
+  contacts = Frozen.of(saved.contacts_of(player))
+  shared_state.change(Live, (live, tx) => live.set_contacts(edit tx, player, contacts))
+  reply
 }
 
 // The listener calls this whenever a connection ends, unless handle_connection returned normally.

@@ -15,7 +15,7 @@ pub fn Directory.visit_tables(edit self, edit visitor: Visitor) { @visible.visit
 
 // Records the latest about a player, which is none if they're offline.
 pub fn Directory.update(edit self, name: Name, latest: Player?) {
-  if latest is some(player) and player.presence.privacy is not :invisible {
+  if latest is some(player) and player.is_visible() {
     @visible.put(name, player)
   } else {
     @visible.remove(name)

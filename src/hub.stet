@@ -92,20 +92,18 @@ fn Hub.set_session(edit self, edit tx: Tx, name: Name, latest: Session?) {
 }
 
 // Marks each answer that depends on this player: those that their party sees, and those about it.
+// An invisible player never causes anyone else to be woken, which might show in their timing.
 fn Hub.mark_dependents(edit self, edit tx: Tx, name: Name) {
   player = @player(name) else return
-  if player.presence.privacy is :invisible {
-    // Nobody else is even woken.
-    for friend in player.contacts.with_relation(:friend) { @mark(edit tx, name, friend) }
-    return
-  }
-
-  for member_name in player.presence.party {
+  affected: List<Name> = if player.is_visible() { player.presence.party } else { [name] }
+  for member_name in affected {
     member = @player(member_name) else continue
     if member.presence.party != player.presence.party { continue }
     for friend in member.contacts.with_relation(:friend) {
       @mark(edit tx, member_name, friend)
-      if @is_watching(friend, member_name) { @mark(edit tx, friend, member_name) }
+      if member.is_visible() and @is_watching(friend, member_name) {
+        @mark(edit tx, friend, member_name)
+      }
     }
   }
 }

@@ -45,7 +45,7 @@ fn publish(
 }
 
 // Signs a player in, makes their friends and publishes. Their own first notices are discarded.
-fn arrive(name: Str, friends: [Str], presence: Text = publish()) {
+fn arrive(name: Str, friends: List<Text>, presence: Text = publish()) {
   sign_in(name)
   for friend in friends { expect send(name, "friend {friend}") == "ok" }
   expect send(name, presence).starts_with("ok")
@@ -238,6 +238,66 @@ test "however a player's connection ends, they go offline" {
       else => expect send("laptop", hello("bo")) == "ok bo"
     }
 
+    expect receive("ann") == "notice bo offline"
+  })
+}
+
+// ## Races and failures
+
+test "when everyone publishes at once, each is left with the true answers" {
+  with_server(() => {
+    for name in players { arrive(name, players.filter(other => other != name)) }
+    lines = [
+      publish(party: "bo"),
+      publish(party: "ann"),
+      publish(mode: "duo"),
+      publish(version: "2"),
+    ]
+    heard = simulate(only: [], () => tasks.map_index(4, i => send(players[i], lines[i])))
+
+    // The answers that changed, of which all were joinable before.
+    for i, changed in [
+      ["bo together", "cy full", "di version"],
+      ["ann together", "cy full", "di version"],
+      ["di version"],
+      ["ann version", "bo version", "cy version"],
+    ] {
+      notices = "{heard[i]}\n{receive(players[i])}".lines()
+      for friend in players {
+        latest = notices.last_where(line => line.starts_with("notice {friend} "))
+        wanted = changed.first_where(answer => answer.starts_with(friend)) else "{friend} joinable"
+        expect (latest else "notice {friend} joinable") == "notice {wanted}"
+      }
+    }
+  })
+}
+
+test "a block that's saved while its player reconnects reaches the new connection" {
+  with_server(() => {
+    arrive("ann", ["bo"])
+    arrive("bo", ["ann"])
+    set_disk_fault(:slow(2s))
+    _ = tasks.all(
+      () => send("ann", "block bo"),
+      () => {
+        wait(100ms)
+        expect send("laptop", "{hello("ann")}\n{publish()}") == "ok ann\nok\nnotice bo joinable"
+      },
+    )
+
+    expect receive("bo").ends_with("notice ann offline")
+    expect send("laptop", "blocks") == "ok bo"
+  })
+}
+
+test "a player can go invisible while the disk is failing" {
+  with_server(() => {
+    arrive("ann", ["bo"])
+    arrive("bo", ["ann"])
+    expect receive("ann") == "notice bo joinable"
+    set_disk_fault(:full)
+    expect send("bo", "block ann") == "error try_again"
+    expect send("bo", publish(privacy: "invisible")) == "ok"
     expect receive("ann") == "notice bo offline"
   })
 }

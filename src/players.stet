@@ -23,3 +23,5 @@ pub data Presence {
 }
 
 pub data Player { name: Name, presence: Frozen<Presence>, contacts: Frozen<Contacts> }
+
+pub fn Player.is_visible(self) -> Bool { @presence.privacy is not :invisible }

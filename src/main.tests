@@ -2,6 +2,7 @@
 import tasks
 import server/scenarios {
   checkpoint, close, power_loss, send_sigterm, set_disk_fault, start, wait, write_bytes,
+  write_bytes_until,
 }
 
 with scenarios
@@ -299,5 +300,36 @@ test "a player can go invisible while the disk is failing" {
     expect send("bo", "block ann") == "error try_again"
     expect send("bo", publish(privacy: "invisible")) == "ok"
     expect receive("ann") == "notice bo offline"
+  })
+}
+
+test "a flood of changes is slowed to five a second, and none is dropped" {
+  with_server(() => {
+    sign_in("ann")
+    since = checkpoint()
+    flood = "{publish()}\n".repeat(100)
+    reply = write_bytes_until("ann", flood, 30s, reply => reply.bytes().size >= 300)
+    expect reply.bytes() == "ok\n".repeat(100)
+    expect 9_900 <= checkpoint().at - since.at <= 10_500
+  })
+}
+
+test "a watcher who stops reading holds nobody up, and then skips to the latest answer" {
+  with_server(() => {
+    arrive("bo", ["ann"])
+    arrive("ann", ["bo"])
+    expect receive("bo") == "notice ann joinable"
+
+    // The replies to these fill her connection, since she reads none of them.
+    blocks = List.filled_by(100, i => "block {i.zero_pad(32)}\n").join("")
+    _ = write_bytes_until("ann", blocks, 30s, reply => reply.bytes().size >= 300)
+    _ = write_bytes("ann", "blocks\n".repeat(100), 0s)
+
+    for line in [publish(mode: "solo"), publish(version: "2"), publish(maps: "port")] {
+      expect send("bo", line).starts_with("ok")
+    }
+
+    heard = receive("ann").lines().filter(line => line.starts_with("notice ")).join("\n")
+    expect heard == "notice bo maps"
   })
 }

@@ -12,6 +12,7 @@ import ./contacts { Action, Refusal }
 import ./hub { Live, Login, Replaced }
 import ./modes { Modes }
 import ./names { Name }
+import ./pace
 import ./protocol { BadLine, Request }
 import ./publishing { BadPresence }
 import ./saved
@@ -27,6 +28,7 @@ pub const options: listener.Options = listener.Options {
   idle_timeout: hello_timeout,
   shutdown_timeout: 4s,
   files_per_connection: 0,
+  memory_per_connection: 512 << 10,  // with full lists of friends, blocks and maps
   limits: tasks.Limits { cpu: :per_slice(10s), memory: 16 << 20 },
 }
 
@@ -67,12 +69,13 @@ pub fn handle_connection(
 }
 
 fn serve_player(edit connection: listener.Connection, name: Name, modes: Modes) {
+  pace.wait_for_turn(edit connection, pace.other_requests, name)
   contacts = Frozen.of(saved.contacts_of(name))
   login = shared_state.change(Live, (live, tx) => live.sign_in(edit tx, name, contacts))
   online = Online { login }
   connection.send("ok {name}\n")
 
-  var shown = Board()
+  var shown = Board(), has_published = false
   loop {
     send_notices(edit connection, online.login, edit shown)
     connection.mark_idle()
@@ -82,8 +85,11 @@ fn serve_player(edit connection: listener.Connection, name: Name, modes: Modes) 
       () => shared_state.read(Live, live => live.has_news(login)),
     ) else continue
 
+    request = protocol.parse_request(name, line, modes)
+    pace.wait_for_turn(edit connection, pace.rate_of(request, has_published), name)
     if not shared_state.read(Live, live => live.is_current(login)) { fail Replaced {} }
-    connection.send("{respond(login, protocol.parse_request(name, line, modes))}\n")
+    connection.send("{respond(login, request)}\n")
+    if request is :publish(_) { has_published = true }
   }
 }
 

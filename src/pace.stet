@@ -1,0 +1,30 @@
+// Slows down a player who sends too much. Their requests are delayed and never refused, since one
+// of them may be a block, or a wish to be invisible.
+import tasks
+import server/listener
+import server/rate { Rate }
+import ./names { Name }
+import ./protocol { Request }
+
+// For requests that can cause work for every friend of a whole party.
+const announcements = Rate { name: "announcements", n: 5, per: 1s, burst: 50 }
+
+// For the rest. The burst has room for full lists of friends and blocks.
+pub const other_requests = Rate { name: "other requests", n: 100, per: 1s, burst: 2500 }
+
+pub fn rate_of(request: Request, has_published: Bool) -> Rate {
+  match request {
+    :publish(_) => announcements
+    :change_contact(_, _) => if has_published { announcements } else { other_requests }
+    :ping | :list_contacts(_) => other_requests
+  }
+}
+
+// The count is the player's and not the connection's, so reconnecting doesn't reset it.
+pub fn wait_for_turn(edit connection: listener.Connection, limit: Rate, player: Name) {
+  while not rate.spend(limit, player, 1) {
+    connection.flush()
+    delay = Duration.from_ms(rate.remaining(limit, player).wait_ms)
+    if tasks.sleep(delay) is not :woke { fail listener.EndReason.draining }
+  }
+}

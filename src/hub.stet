@@ -3,7 +3,7 @@
 //
 // A change only marks answers as stale. Each watcher's own connection works them out again when
 // it's ready to send, so a slow client skips to the latest answers, and holds nobody up.
-import shared_state { KeyQueue, SharedState, Table, Tx, Visitor }
+import shared_state { SharedState, Table, Tx, Visitor }
 import tasks
 import ./contacts { Contacts }
 import ./directory { Directory }
@@ -24,7 +24,11 @@ data Session { login_id: Int, contacts: Frozen<Contacts>, presence: Frozen<Prese
 pub type Hub {
   sessions: Table<Name, Session> = Table(),
   directory: Directory = Directory(),
-  stale: Table<Name, KeyQueue<Name>> = Table(),  // For each watcher, the friends to look at again.
+
+  // For each session, the friends to look at again. These are Sets and not queues, and their rows
+  // last as long as the session, because a change that adds a row panics when memory is short. If
+  // that happened to `sign_out`, friends would go on seeing a player who had left.
+  stale: Table<Name, Set<Name>> = Table(),
   logins: Int = 0,
 }
 
@@ -34,10 +38,8 @@ pub data Replaced {}
 fn Hub.visit_tables(edit self, edit visitor: Visitor) {
   @sessions.visit(edit visitor)
   @directory.visit_tables(edit visitor)
-  @stale.visit_with_rows(edit visitor, visit_names)
+  @stale.visit(edit visitor)
 }
-
-fn visit_names(edit queue: KeyQueue<Name>, edit visitor: Visitor) { queue.visit(edit visitor) }
 
 pub fn new() -> SharedState<Hub> { shared_state.new(Hub {}, Hub.visit_tables) }
 
@@ -56,12 +58,15 @@ fn Hub.player(self, name: Name) -> Player? {
 pub fn Hub.sign_in(edit self, edit tx: Tx, name: Name, contacts: Frozen<Contacts>) -> Login {
   @logins += 1
   @set_session(edit tx, name, Session { login_id: @logins, contacts })
+  @stale.put(name, Set())
   tx.wake_all(news_for(name))
   Login { name, id: @logins }
 }
 
 pub fn Hub.sign_out(edit self, edit tx: Tx, login: Login) {
-  if @is_current(login) { @set_session(edit tx, login.name, none) }
+  if not @is_current(login) { return }
+  @set_session(edit tx, login.name, none)
+  @stale.remove(login.name)
 }
 
 pub fn Hub.publish(edit self, edit tx: Tx, login: Login, presence: Frozen<Presence>) {
@@ -85,9 +90,7 @@ fn Hub.set_session(edit self, edit tx: Tx, name: Name, latest: Session?) {
     none => @sessions.remove(name)
   }
 
-  player = @player(name)
-  @directory.update(name, player)
-  if player is none { @stale.remove(name) }
+  @directory.update(name, @player(name))
   @mark_dependents(edit tx, name)
 }
 
@@ -114,8 +117,8 @@ fn Hub.is_watching(self, watcher: Name, friend: Name) -> Bool {
 }
 
 fn Hub.mark(edit self, edit tx: Tx, watcher: Name, friend: Name) {
-  if not @stale.has(watcher) { tx.wake_all(news_for(watcher)) }
-  @stale.get_or_insert(watcher, KeyQueue()).push_back(friend)
+  if @stale.at(watcher).is_empty() { tx.wake_all(news_for(watcher)) }
+  if not @stale.at(watcher).has(friend) { @stale.at_to_edit(watcher).add(friend) }
 }
 
 // ## News
@@ -123,14 +126,17 @@ fn Hub.mark(edit self, edit tx: Tx, watcher: Name, friend: Name) {
 // This is woken when `has_news` may have become true for that player.
 pub fn news_for(name: Name) -> tasks.Notify { news.derive_from_text(name) }
 
-pub fn Hub.has_news(self, login: Login) -> Bool { not @is_current(login) or @stale.has(login.name) }
+pub fn Hub.has_news(self, login: Login) -> Bool {
+  not @is_current(login) or not @stale.at(login.name).is_empty()
+}
 
 // Returns the latest of each answer that may have changed, or none for someone who is no longer a
 // friend. They're sorted by name, so that their order says nothing about what changed them.
 pub fn Hub.take_news(edit self, login: Login) -> List<(Name, Answer?)> {
   if not @is_current(login) { fail Replaced {} }
-  stale = @stale.get(login.name)?.keys() else return []
-  @stale.remove(login.name)
+  stale = @stale.at(login.name).keys()
+  if stale.is_empty() { return [] }
+  @stale.put(login.name, Set())
   watcher = @player(login.name) else panic("only a player who has published has stale answers")
   stale.sorted().map(name => {
     answer = if watcher.contacts.has_friend(name) {

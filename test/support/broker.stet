@@ -1,0 +1,75 @@
+// Starts the built broker and talks to it. Its path is in PROGRAM, and a free port in PORT.
+import exec
+import io
+import net
+import settings
+import server/listener
+
+// Every name is as long as it may be.
+pub fn name_of(player: Int) -> Text { "p{player.zero_pad(31)}" }
+
+fn free_port() -> net.Port { settings.port("PORT") else panic("PORT isn't set") }
+
+pub fn with_broker<E>(players: Size, memory: Setting, work: fn() fails E) {
+  program = Env.get("PROGRAM") else panic("PROGRAM isn't set")
+  io.save("tokens", List.filled_by(players, i => "{name_of(i)} 0 token-of-{name_of(i)}\n").join(""))
+  command = exec.any_program(program, [
+    "--listen",
+    "127.0.0.1:{free_port()}",
+    "--tokens",
+    "tokens",
+    "--modes",
+    "raid=16",
+  ])
+  limit = exec.EnvVar { name: "STET_MEMORY", value: memory }
+  :started(server) = exec.start(command, exec.Start {
+    output: :pipe,
+    error: :inherit,
+    settings: [limit],
+  }) else panic("the server didn't start")
+
+  if Exec.stream(server, :output)?.next() is none { panic("the server didn't start") }
+
+  work()
+  if exec.stop(server, :term, 10s) is not :exited(0) { panic("the server didn't stop cleanly") }
+}
+
+pub unique type Client { socket: net.Conn, connection: listener.Connection }
+
+// Returns none if the broker has no room for another player.
+pub fn try_sign_in(player: Int) -> Client? {
+  socket = net.connect("127.0.0.1", free_port())
+  connection = listener.wrap_outgoing(socket.id(), 60s)
+  var client = Client { socket, connection }
+  client.connection.send("hello token-of-{name_of(player)}\n")
+  line = client.read()
+  if line == "bye busy" { return none }
+  if line != "ok {name_of(player)}" { panic("signing in got {line}") }
+  client
+}
+
+pub fn sign_in(player: Int) -> Client { try_sign_in(player) else panic("the broker is busy") }
+
+fn Client.read(edit self) -> Text { @connection.read_line(64 << 10).utf8_lossy() }
+
+pub fn Client.await_line(edit self, wanted: Str) {
+  line = @read()
+  if line != wanted { panic("expected {wanted}, but got {line}") }
+}
+
+// Sends requests and returns their replies. It skips the notices that come before the last reply.
+pub fn Client.replies_to(edit self, lines: [Text]) -> List<Text> {
+  @connection.send("{lines.join("\n")}\n")
+  var replies = List<Text>()
+  while replies.size < lines.size {
+    line = @read()
+    if not line.starts_with("notice ") { replies.push(line) }
+  }
+
+  replies
+}
+
+// The same, for requests that should all succeed.
+pub fn Client.request(edit self, lines: [Text]) {
+  if @replies_to(lines).first_where(reply => reply != "ok") is some(reply) { panic("got {reply}") }
+}

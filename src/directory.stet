@@ -8,6 +8,11 @@ import ./names { Name }
 import ./players { Player }
 
 pub type Directory { visible: Table<Name, Player> = Table() }
+  claim every name: Name {
+    if @visible.get(name) is some(player) {
+      player.name == name and player.presence.privacy is not :invisible
+    }
+  }
 
 pub fn Directory.new() -> Directory { Directory {} }
 
@@ -15,6 +20,8 @@ pub fn Directory.visit_tables(edit self, edit visitor: Visitor) { @visible.visit
 
 // Records the latest about a player, which is none if they're offline.
 pub fn Directory.update(edit self, name: Name, latest: Player?) {
+  require if latest is some(player) { player.name == name }
+
   if latest is some(player) and player.is_visible() {
     @visible.put(name, player)
   } else {
@@ -22,14 +29,31 @@ pub fn Directory.update(edit self, name: Name, latest: Player?) {
   }
 }
 
+// Players always see themselves.
+spec fn Directory.seen_by(self, viewer: Player, name: Name) -> Player? {
+  if name == viewer.name { viewer } else { @visible.get(name) }
+}
+
+spec fn Directory.is_party_confirmed(self, player: Player) -> Bool {
+  every name in player.presence.party {
+    @seen_by(player, name) is some(member) and member.presence.party == player.presence.party
+  }
+}
+
 // Returns the whole of a player's party, or none unless all the others are visible and list the
 // same party. Without a member's word, nothing can be promised about their maps or their blocks,
 // and a watcher could name a stranger as a companion to find out about them.
 fn Directory.party_of(self, player: Player) -> List<Player>? {
-  var members: List<Player> = [player]
+  claim (result is not none) == @is_party_confirmed(player)
+  claim if result is some(members) {
+    members.size == player.presence.party.size and every i in 0..members.size {
+      identical(some(members[i]), @seen_by(player, player.presence.party[i]))
+    }
+  }
+
+  var members = List<Player>()
   for name in player.presence.party {
-    if name == player.name { continue }
-    member = try @visible.get(name)
+    member = if name == player.name { player } else { try @visible.get(name) }
     if member.presence.party != player.presence.party { return none }
     members.push(member)
   }
@@ -39,6 +63,38 @@ fn Directory.party_of(self, player: Player) -> List<Player>? {
 
 // Whether the watcher's whole party could join the party of the player called `name`.
 pub fn Directory.answer(self, watcher: Player, name: Name) -> Answer {
+  // **Friends only.** A player shows as online exactly to those whom they've made their friends.
+  claim (result is not :offline)
+    == (@visible.get(name) is some(seen)
+      and seen.contacts.relations.get(watcher.name) == some(:friend))
+
+  // **No bad invitations.** Nobody is left without a place or unable to play, and nobody is brought
+  // together with someone whom they've blocked. That goes for every name on either party's list.
+  claim if result is :joinable {
+    @visible.get(name) is some(host) and every one in host.presence.party + watcher.presence.party {
+      @seen_by(watcher, one) is some(member)
+        and member.presence.version == watcher.presence.version
+        and every other in host.presence.party + watcher.presence.party {
+          member.contacts.relations.get(other) != some(:blocked)
+        }
+    }
+  }
+
+  claim if result is :joinable {
+    @visible.get(name) is some(host) and every one in host.presence.party {
+      @visible.get(one) is some(member)
+        and host.presence.party.size + watcher.presence.party.size <= member.presence.places
+    }
+  }
+
+  claim if result is :joinable {
+    @visible.get(name) is some(host) and any map: Text {
+      every one in host.presence.party + watcher.presence.party {
+        @seen_by(watcher, one) is some(member) and member.presence.maps.has(map)
+      }
+    }
+  }
+
   friend = @visible.get(name) else return :offline
   if not friend.contacts.has_friend(watcher.name) { return :offline }
   if friend.presence.party == watcher.presence.party { return :together }
@@ -46,4 +102,16 @@ pub fn Directory.answer(self, watcher: Player, name: Name) -> Answer {
   newcomers = @party_of(watcher) else return :unavailable
   hosts = @party_of(friend) else return :unavailable
   joining.admission(newcomers, hosts)
+}
+
+// **Invisibility.** Whatever an invisible player publishes, and whoever their contacts are, they
+// leave the directory exactly as if they had gone offline.
+pub fn hiding_is_leaving(directory: Directory, player: Player) -> ProofOnly<Bool> {
+  require player.presence.privacy is :invisible
+  claim result
+
+  var hidden = copy directory, gone = copy directory
+  hidden.update(player.name, player)
+  gone.update(player.name, none)
+  proof_only(identical(hidden, gone))
 }

@@ -12,6 +12,8 @@ pub type Answer =
   | joinable
 
 fn has_block(members: [Player]) -> Bool {
+  claim result == not is_free_of_blocks(members)
+
   members.any(member => members.any(other => member.contacts.has_blocked(other.name)))
 }
 
@@ -25,19 +27,73 @@ fn welcomes(host: Player, newcomers: [Player]) -> Bool {
 
 fn share_a_version(members: [Player]) -> Bool {
   require members.size > 0
+  claim result == has_one_version(members)
 
   members.all(member => member.presence.version == members[0].presence.version)
 }
 
 fn share_a_map(members: [Player]) -> Bool {
   require members.size > 0
+  claim result == has_common_map(members)
 
   members[0].presence.maps.any(map => members.all(member => member.presence.maps.has(map)))
 }
 
+// ## The rules, as the claims word them
+
+spec fn is_free_of_blocks(members: [Player]) -> Bool {
+  every blocker in members {
+    every other in members { blocker.contacts.relations.get(other.name) != some(:blocked) }
+  }
+}
+
+spec fn privacy_allows(newcomers: [Player], hosts: [Player]) -> Bool {
+  every host in hosts {
+    host.presence.privacy is :open
+      or (host.presence.privacy is :friends and every newcomer in newcomers {
+        host.contacts.relations.get(newcomer.name) == some(:friend)
+      })
+  }
+}
+
+spec fn has_room(newcomers: [Player], hosts: [Player]) -> Bool {
+  every host in hosts { hosts.size + newcomers.size <= host.presence.places }
+}
+
+spec fn has_one_version(members: [Player]) -> Bool {
+  every one in members {
+    every other in members { one.presence.version == other.presence.version }
+  }
+}
+
+spec fn has_common_map(members: [Player]) -> Bool {
+  any map: Text {
+    every member in members { member.presence.maps.has(map) }
+  }
+}
+
+// ## The decision
+
 // Returns `:joinable` if all the newcomers could join the hosts, and otherwise the reason to show.
 pub fn admission(newcomers: [Player], hosts: [Player]) -> Answer {
   require hosts.size > 0
+
+  spec everyone = hosts + newcomers
+  spec is_allowed = is_free_of_blocks(everyone) and privacy_allows(newcomers, hosts)
+  spec fits = has_room(newcomers, hosts)
+
+  // **Joinable.** A party is joinable exactly when nothing stands in the way.
+  claim (result is :joinable)
+    == (is_allowed and fits and has_one_version(everyone) and has_common_map(everyone))
+
+  // **Blocks.** Any block, by anyone on anyone, gives the same answer as a closed party.
+  claim (result is :unavailable) == not is_allowed
+
+  // **Reasons.** Each of the others is true, and is the first that applies.
+  claim (result is :full) == (is_allowed and not fits)
+  claim (result is :version) == (is_allowed and fits and not has_one_version(everyone))
+  claim (result is :maps)
+    == (is_allowed and fits and has_one_version(everyone) and not has_common_map(everyone))
 
   members = hosts + newcomers
 

@@ -23,5 +23,6 @@ pub data Presence {
 }
 
 pub data Player { name: Name, presence: Frozen<Presence>, contacts: Frozen<Contacts> }
+  where presence.party.has(name)
 
 pub fn Player.is_visible(self) -> Bool { @presence.privacy is not :invisible }

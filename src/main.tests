@@ -105,6 +105,13 @@ test "a silent client is dropped after a minute, and a ping puts that off" {
   })
 }
 
+test "a client can't hold a connection by sending its first line a byte at a time" {
+  with_server(() => {
+    for _ in 0..4 { expect write_bytes("stranger", "h", 7s).bytes().is_empty() }
+    expect write_bytes("stranger", "h", 7s).bytes() == "bye idle\n"
+  })
+}
+
 test "a shutdown doesn't wait for an idle client" {
   with_server(() => {
     sign_in("ann")
@@ -120,6 +127,14 @@ test "the broker won't start with a name that nobody could block" {
   scenarios.run(main, autostart: false, files: [("tokens", "Ann 0 a-long-secret-token\n")], () => {
     since = checkpoint()
     start(arguments)
+    expect since.exit_codes() == [2]
+  })
+}
+
+test "the broker won't start with a bad list of modes" {
+  scenarios.run(main, autostart: false, files: [("tokens", "ann 0 a-long-secret-token\n")], () => {
+    since = checkpoint()
+    start(arguments + ["--modes", "raid=17"])
     expect since.exit_codes() == [2]
   })
 }
@@ -224,6 +239,48 @@ test "a companion's block, a host's block and a closed party are all shown alike
     )
     expect send(who, line).starts_with("ok")
     expect receive("ann") == "notice cy unavailable"
+  })
+}
+
+test "a friend who blocks you seems to have gone offline, and stays so after unblocking" {
+  with_server(() => {
+    arrive("bo", ["ann"])
+    arrive("ann", ["bo"])
+    expect send("bo", "block ann").ends_with("ok")
+    expect receive("ann") == "notice bo offline"
+    expect send("ann", "friends\nblocks\nfriend bo") == "ok bo\nok\nok"
+
+    expect send("bo", "unblock ann") == "ok"
+    expect receive("ann") == ""
+  })
+}
+
+test "a saved block counts from the first notice after a restart" {
+  with_server(() => {
+    sign_in("cy")
+    expect send("cy", "block ann") == "ok"
+    power_loss()
+    close("cy")
+    start([])
+
+    arrive("bo", ["ann"], publish(party: "cy"))
+    arrive("cy", [], publish(party: "bo"))
+    sign_in("ann")
+    expect send("ann", "friend bo\n{publish()}") == "ok\nok\nnotice bo unavailable"
+    expect send("cy", "unblock ann") == "ok"
+    expect receive("ann") == "notice bo joinable"
+  })
+}
+
+test "an invisible player hears about friends, who hear nothing about her" {
+  with_server(() => {
+    arrive("bo", ["ann"])
+    sign_in("ann")
+    expect send("ann", "friend bo\n{publish(privacy: "invisible")}") == "ok\nok\nnotice bo joinable"
+    expect send("ann", publish(party: "bo", privacy: "invisible")) == "ok\nnotice bo unavailable"
+    expect send("ann", "block bo") == "ok"
+    close("ann")
+    expect receive("bo") == ""
   })
 }
 

@@ -26,6 +26,7 @@ const silence_timeout = 60s
 
 pub const options: listener.Options = listener.Options {
   idle_timeout: hello_timeout,
+  request_read_timeout: 30s,
   shutdown_timeout: 4s,
   files_per_connection: 0,
   memory_per_connection: 512 << 10,  // with full lists of friends, blocks and maps

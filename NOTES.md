@@ -25,9 +25,31 @@ broker does today.
    one version, and a map that everyone owns.
 2. I'm never pointed at a party where anyone, on either side, has blocked anyone else.
 3. While I'm invisible, everyone else is told exactly what they'd be told if I were offline.
-4. Nothing that I'm shown says who blocked whom. A block looks like a closed party.
+4. Nothing that I'm shown says who blocked whom. A block looks like a closed party, or, if my
+   own friend blocked me, as if they had gone offline.
 5. I get a notice when a friend's answer changes, and at no other time.
 6. Only players whom I've made my friends can see me on their lists.
 7. A block that was confirmed lasts until I lift it, through reconnects and crashes.
 
 ## Other rules
+- A name is 1 to 32 lower-case letters, digits, dots, dashes or underscores. The broker won't start
+  if the file of tokens has any other.
+- A player may have 1,000 friends and 1,000 blocks, and 256 maps. A map or a version is 1 to 64
+  bytes. A party has at most 16 members, and a mode 1 to 16 places.
+- The first line may be 1 KB, and has to begin within 10 seconds. Later ones may be 32 KB. No line
+  may take more than 30 seconds to arrive.
+- A `publish` that can't be accepted ends the connection, so that the old presence isn't left up.
+- Nobody is told that they've been made a friend, or blocked. Any valid name is accepted for either,
+  whether or not there's such a player.
+- `friend` is refused for someone you've blocked, and `unblock` doesn't restore the friendship.
+- After `unfriend` or `block`, you get no more notices about that player, and no last one.
+- A companion who isn't your friend still shows whether they're there, through your party's answers.
+  That needs them to list you in their party.
+- An invisible player gets notices as usual.
+- The notices that a request causes for its sender follow its reply. Those sent together are in
+  order of name.
+- A client that falls behind gets only the latest answer about each friend.
+- A player may publish, or change a contact after publishing, 50 times at once and then 5 times a
+  second. Other requests are allowed 2,500 at once and then 100 a second. Any more are delayed.
+- When memory is short, a player may be turned away or dropped, and then goes offline.
+- Presence isn't saved. After a restart, clients sign in and publish again.

@@ -1,4 +1,86 @@
 # Friends You Can Join
 
-A game presence broker. It tells each player which friends' parties have room for them and their
-companions.
+A game presence broker. Clients publish their party, mode, version, maps and privacy over TCP. For
+each player, it works out which friends' parties have room for them and their companions, and sends
+a notice when an answer changes. It only advises: the game does the joining.
+
+## Running it
+Build it with `stet build`. Then give each player a line in a file of tokens, and start it:
+
+    for name in ann bo; do echo "$name 0 $(od -An -N16 -tx1 /dev/urandom | tr -d ' ')"; done > tokens
+    tmp/main --listen 127.0.0.1:7000 --tokens tokens --data data --modes solo=1,duo=2,trio=3,squad=4
+
+`--data` is where friends and blocks are saved, and `--modes` gives each mode's number of places.
+The values above are their defaults. The tokens are read at startup, and their `0` isn't used.
+There's no TLS, so put a TLS proxy in front of a broker that's reached over the Internet.
+
+## The protocol
+Each request is a line, and gets one line in reply. Notices can come between replies. Here Ann (`>`
+is what she sends) watches as Bo signs in, makes her his friend, and publishes a squad and then a
+solo game:
+
+    > hello ANNS_TOKEN
+    ok ann
+    > friend bo
+    ok
+    > publish party= mode=duo version=1.4 maps=dust,port privacy=open
+    ok
+    notice bo offline
+    notice bo joinable
+    notice bo full
+
+| Request | What it does |
+|-|-|
+| `hello TOKEN` | Signs in. It has to come first, and it ends that player's earlier connection. |
+| `publish party=… mode=… version=… maps=… privacy=…` | Replaces your presence. All five fields are needed. Until the first one, you seem offline and get no notices. |
+| `friend NAME`, `unfriend NAME` | Starts or stops watching a player, and letting them see you. You see each other once you've both said it. |
+| `block NAME`, `unblock NAME` | Starts or ends a block. A block also unfriends. |
+| `friends`, `blocks` | Lists yours, as `ok NAME NAME …`. |
+| `ping` | Keeps the connection, which ends after a minute of silence. |
+
+`party` lists your companions, and each of them has to list the same party. `privacy` says who may
+join a party that you're in: `open` (any friend of a member, with their companions), `friends` (only
+if every newcomer is your friend), `closed` or `invisible`.
+
+A notice is `notice NAME ANSWER`, with the first of these that applies:
+
+| Answer | Meaning |
+|-|-|
+| `offline` | They're offline or invisible, or you aren't their friend. |
+| `together` | They list the same party as you do. |
+| `unavailable` | A member's privacy keeps you out, or someone in either party has blocked someone else in them, or a member is offline, invisible or lists another party. It never says which. |
+| `full` | There aren't places for all of you, in the mode of one of their members. |
+| `version` | You don't all have the same version. |
+| `maps` | There's no map that you all own. |
+| `joinable` | Your whole party could join. |
+
+A change of friends or blocks may get `error yourself`, `error blocked_by_you`, `error too_many` or
+`error try_again`, and only the last may have been saved. Other trouble ends the connection with
+`bye REASON`: `bad_token`, `try_later`, `busy`, `replaced`, `idle`, `shutdown`, `too_long`,
+`bad_command`, `bad_name`, `bad_fields`, `bad_party`, `bad_mode`, `bad_version`, `bad_maps` or
+`bad_privacy`. NOTES.md has the limits.
+
+## What's proved
+These are about how an answer is worked out from the broker's records of who is online.
+- If the answer is `joinable`, everyone on both parties' lists has a place and the same version,
+  they all own some one map, and none of them has blocked another.
+- Once both parties' members have been found, the answer is `joinable` whenever that holds and
+  privacy allows it. Any block among them gives `unavailable`, as a closed party does, whoever
+  blocked whom and whatever else is wrong. Each other reason is true.
+- A player's answer is `offline` unless they're visible and have made the watcher their friend.
+- Recording a player as invisible leaves the records that others' answers come from exactly as
+  recording them as offline does.
+- Once worked out, an answer is picked for sending exactly when it differs from the one before.
+- Of the four changes to friends and blocks, only `unblock` lifts a block.
+
+The rest is only tested. That includes parsing, keeping those records up to date, noticing which
+answers to work out again, sending them, and that a confirmed block survives a crash. Generated
+histories compare the notices with a separate model, and compare a world where a player is invisible
+with one where she has left. Scripts run the built broker at its limits, and (in slow/) with its
+memory full.
+
+## The code
+`joining` decides between two parties, and `directory` finds those parties among the visible
+players. `hub` holds the sessions and marks the answers that a change may affect, and `board` drops
+those that turn out the same. `contacts` and `saved` keep friends and blocks. `talk` runs a
+connection, with `protocol` and `publishing` to parse its lines and `pace` to slow a flood.

@@ -43,8 +43,8 @@ broker does today.
   whether or not there's such a player.
 - `friend` is refused for someone you've blocked, and `unblock` doesn't restore the friendship.
 - After `unfriend` or `block`, you get no more notices about that player, and no last one.
-- A companion who isn't your friend still shows whether they're there, through your party's answers.
-  That needs them to list you in their party.
+- A companion who isn't your friend still shows whether they're visible, through your party's
+  answers. That needs them to list the same party as you.
 - An invisible player gets notices as usual.
 - The notices that a request causes for its sender follow its reply. Those sent together are in
   order of name.

@@ -64,9 +64,10 @@ A change of friends or blocks may get `error yourself`, `error blocked_by_you`, 
 These are about how an answer is worked out from the broker's records of who is online.
 - If the answer is `joinable`, everyone on both parties' lists has a place and the same version,
   they all own some one map, and none of them has blocked another.
-- Once both parties' members have been found, the answer is `joinable` whenever that holds and
-  privacy allows it. Any block among them gives `unavailable`, as a closed party does, whoever
-  blocked whom and whatever else is wrong. Each other reason is true.
+- For a friend in another party, if both parties' members are all there, the answer is `joinable`
+  whenever that holds and privacy allows it. Any block among them gives `unavailable`, as a closed
+  party does, whoever blocked whom and whatever else is wrong. `full`, `version` and `maps` are only
+  given when they're true.
 - A player's answer is `offline` unless they're visible and have made the watcher their friend.
 - Recording a player as invisible leaves the records that others' answers come from exactly as
   recording them as offline does.

@@ -95,6 +95,18 @@ pub fn Directory.answer(self, watcher: Player, name: Name) -> Answer {
     }
   }
 
+  // For any other party, the answer is the joining rule's, or `:unavailable` if a member is
+  // missing.
+  claim if result is not :offline and @visible.get(name) is some(host) {
+    if host.presence.party == watcher.presence.party {
+      result is :together
+    } else if @party_of(watcher) is some(ours) and @party_of(host) is some(theirs) {
+      result == joining.admission(ours, theirs)
+    } else {
+      result is :unavailable
+    }
+  }
+
   friend = @visible.get(name) else return :offline
   if not friend.contacts.has_friend(watcher.name) { return :offline }
   if friend.presence.party == watcher.presence.party { return :together }

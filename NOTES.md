@@ -42,6 +42,8 @@ broker does today.
 - Nobody is told that they've been made a friend, or blocked. Any valid name is accepted for either,
   whether or not there's such a player.
 - `friend` is refused for someone you've blocked, and `unblock` doesn't restore the friendship.
+- A replaced connection's waiting requests are dropped. A change of contacts that it had begun to
+  save is finished before any on the new connection.
 - After `unfriend` or `block`, you get no more notices about that player, and no last one.
 - A companion who isn't your friend still shows whether they're visible, through your party's
   answers. That needs them to list the same party as you.

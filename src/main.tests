@@ -390,3 +390,23 @@ test "a watcher who stops reading holds nobody up, and then skips to the latest 
     expect heard == "notice bo maps"
   })
 }
+
+// The store may save two changes that overlap in either order. The other players keep it busy.
+test "an unblock on a connection that's being replaced can't undo the new connection's block" {
+  with_server(() => {
+    for name in ["ann", "cy", "di"] { sign_in(name) }
+    expect send("ann", "block bo") == "ok"
+    (_, _, _, heard) = simulate(
+      only: [],
+      () => tasks.all(
+        () => send("cy", "friend bo"),
+        () => send("di", "friend bo"),
+        () => send("ann", "unblock bo"),
+        () => send("laptop", "{hello("ann")}\nblock bo"),
+      ),
+    )
+
+    expect heard == "ok ann\nok"
+    expect send("laptop", "blocks") == "ok bo"
+  })
+}

@@ -7,6 +7,7 @@ import tasks
 import server/auth_throttle
 import server/config
 import server/listener
+import server/slots
 import ./board { Board }
 import ./contacts { Action, Refusal }
 import ./hub { Live, Login, Replaced }
@@ -88,10 +89,14 @@ fn serve_player(edit connection: listener.Connection, name: Name, modes: Modes) 
 
     request = protocol.parse_request(name, line, modes)
     pace.wait_for_turn(edit connection, pace.rate_of(request, has_published), name)
-    if not shared_state.read(Live, live => live.is_current(login)) { fail Replaced {} }
+    check_current(login)
     connection.send("{respond(login, request)}\n")
     if request is :publish(_) { has_published = true }
   }
+}
+
+fn check_current(login: Login) {
+  if not shared_state.read(Live, live => live.is_current(login)) { fail Replaced {} }
 }
 
 fn send_notices(edit connection: listener.Connection, login: Login, edit shown: Board) {
@@ -111,13 +116,22 @@ fn respond(login: Login, request: Request) -> Text {
       shared_state.change(Live, (live, tx) => live.publish(edit tx, login, presence))
       "ok"
     }
-    :change_contact(action, other) => change_contact(login.name, action, other)
+    :change_contact(action, other) => change_contact_in_turn(login, action, other)
     :list_contacts(relation) => {
       var reply = "ok"
       for name in saved.contacts_of(login.name).with_relation(relation) { reply.add(" {name}") }
       reply
     }
   }
+}
+
+// A connection may be replaced while it saves a change, and the store saves two that overlap in
+// either order. So a player's changes take turns, or an old `unblock` could undo a new `block`.
+fn change_contact_in_turn(login: Login, action: Action, other: Name) -> Text {
+  slots.run_when_free("contacts of {login.name}", () => 1, forever, () => {
+    check_current(login)
+    change_contact(login.name, action, other)
+  }) else "error try_again"
 }
 
 fn change_contact(player: Name, action: Action, other: Name) -> Text {

@@ -78,6 +78,7 @@ pub fn Hub.publish(edit self, edit tx: Tx, login: Login, presence: Frozen<Presen
 // has to reach the new one.
 pub fn Hub.set_contacts(edit self, edit tx: Tx, name: Name, contacts: Frozen<Contacts>) {
   session = @sessions.get(name) else return
+  if session.contacts == contacts { return }  // so that listing them doesn't wake every friend
   @set_session(edit tx, name, Session { ..session, contacts })
 }
 

@@ -231,6 +231,14 @@ test "an invisible player's friends aren't woken by her companion" {
   expect not world.hub.has_news(world.logins[:cy])
 }
 
+test "contacts that haven't changed wake nobody" {
+  var world = World()
+  for who in Who.all { _ = world.notices(who) }
+
+  world.play(:relate(:ann, :bo, :friend))
+  expect not world.hub.has_news(world.logins[each(Who.all)])
+}
+
 test "a connection that has been replaced can't touch the new one" {
   var world = World(), tx = Tx.for_test()
   replaced = copy world.logins[:ann]

@@ -410,3 +410,30 @@ test "an unblock on a connection that's being replaced can't undo the new connec
     expect send("laptop", "blocks") == "ok bo"
   })
 }
+
+// If a connection is stopped, as it may be when memory is short, the store finishes its save later.
+test "a block whose connection was stopped as it saved counts once it's listed or repeated" {
+  with_server(() => {
+    sign_in("cy")
+    simulate(only: [:task_panic], () => {
+      _ = write_bytes("cy", "block ann\n", 0s)
+      _ = send("laptop", hello("cy"))
+    })
+
+    // The new connection may be the one that was stopped.
+    if write_bytes("laptop", "ping\n", 1s).is_closed() {
+      expect send("laptop", hello("cy")) == "ok cy"
+    }
+
+    wait(5s)
+    expect send("laptop", publish(party: "bo")) == "ok"
+    arrive("bo", ["ann"], publish(party: "cy"))
+    is_repeated = each(false, true)
+    if is_repeated { expect send("laptop", "block ann") == "ok" }
+    is_blocked = is_repeated or send("laptop", "blocks") == "ok ann"
+    answer = if is_blocked { "unavailable" } else { "joinable" }
+
+    sign_in("ann")
+    expect send("ann", "friend bo\n{publish()}") == "ok\nok\nnotice bo {answer}"
+  })
+}

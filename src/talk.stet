@@ -9,7 +9,7 @@ import server/config
 import server/listener
 import server/slots
 import ./board { Board }
-import ./contacts { Action, Refusal }
+import ./contacts { Action, Contacts, Refusal }
 import ./hub { Live, Login, Replaced }
 import ./modes { Modes }
 import ./names { Name }
@@ -118,8 +118,9 @@ fn respond(login: Login, request: Request) -> Text {
     }
     :change_contact(action, other) => change_contact_in_turn(login, action, other)
     :list_contacts(relation) => {
+      // The hub can be behind the store, if an earlier connection was stopped as it saved a change.
       var reply = "ok"
-      for name in saved.contacts_of(login.name).with_relation(relation) { reply.add(" {name}") }
+      for name in refresh_contacts(login.name).with_relation(relation) { reply.add(" {name}") }
       reply
     }
   }
@@ -146,11 +147,17 @@ fn change_contact(player: Name, action: Action, other: Name) -> Text {
     }
   }
 
+  _ = refresh_contacts(player)
+  reply
+}
+
+// Gives the hub a player's saved contacts, and returns them.
+fn refresh_contacts(player: Name) -> Frozen<Contacts> {
   // Nothing waits between this read and the hub's change, so the hub never gets older contacts
   // after newer ones. The same goes for signing in.
   contacts = Frozen.of(saved.contacts_of(player))
   shared_state.change(Live, (live, tx) => live.set_contacts(edit tx, player, contacts))
-  reply
+  contacts
 }
 
 // The listener calls this whenever a connection ends, unless handle_connection returned normally.

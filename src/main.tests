@@ -391,6 +391,19 @@ test "a watcher who stops reading holds nobody up, and then skips to the latest 
   })
 }
 
+test "an unblock that's waiting its turn is dropped when its connection is replaced" {
+  with_server(() => {
+    arrive("ann", [])
+    _ = write_bytes("ann", "unblock bo\n".repeat(100), 0s)
+    wait(2s + 50ms * each(0..4))
+    expect send("laptop", "{hello("ann")}\nblock bo") == "ok ann\nok"
+
+    wait(1s)
+    expect receive("ann").ends_with("bye replaced")
+    expect send("laptop", "blocks") == "ok bo"
+  })
+}
+
 // The store may save two changes that overlap in either order. The other players keep it busy.
 test "an unblock on a connection that's being replaced can't undo the new connection's block" {
   with_server(() => {

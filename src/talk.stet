@@ -71,6 +71,12 @@ pub fn handle_connection(
 }
 
 fn serve_player(edit connection: listener.Connection, name: Name, modes: Modes) {
+  // A request is only carried out if its connection still had the player's name after its wait.
+  claim before respond(_, _) {
+    last hub.Hub.is_current returned true
+      and after pace.wait_for_turn returned _ { hub.Hub.is_current called }
+  }
+
   pace.wait_for_turn(edit connection, pace.other_requests, name)
   contacts = Frozen.of(saved.contacts_of(name))
   login = shared_state.change(Live, (live, tx) => live.sign_in(edit tx, name, contacts))
@@ -129,6 +135,10 @@ fn respond(login: Login, request: Request) -> Text {
 // A connection may be replaced while it saves a change, and the store saves two that overlap in
 // either order. So a player's changes take turns, or an old `unblock` could undo a new `block`.
 fn change_contact_in_turn(login: Login, action: Action, other: Name) -> Text {
+  claim before saved.change_contact(player, _, _) {
+    player == login.name and last check_current(login) returned _
+  }
+
   slots.run_when_free("contacts of {login.name}", () => 1, forever, () => {
     check_current(login)
     change_contact(login.name, action, other)
@@ -136,6 +146,14 @@ fn change_contact_in_turn(login: Login, action: Action, other: Name) -> Text {
 }
 
 fn change_contact(player: Name, action: Action, other: Name) -> Text {
+  // The reply is `ok` only if this very change was saved.
+  claim if result == "ok" { saved.change_contact(player, action, other) returned _ }
+
+  // Unless the change was refused, the hub is brought up to date afterward, even if the store
+  // failed.
+  claim after saved.change_contact returned _ { refresh_contacts(player) returned _ }
+  claim after saved.change_contact failed error.Error(_) { refresh_contacts(player) returned _ }
+
   var reply = "ok"
   saved.change_contact(player, action, other) catch e {
     match e {
@@ -153,6 +171,13 @@ fn change_contact(player: Name, action: Action, other: Name) -> Text {
 
 // Gives the hub a player's saved contacts, and returns them.
 fn refresh_contacts(player: Name) -> Frozen<Contacts> {
+  claim hub.Hub.set_contacts called
+  claim before hub.Hub.set_contacts(_, _, name, given) {
+    name == player
+      and last saved.contacts_of(player) returned found
+      and identical(found, given.value)
+  }
+
   // Nothing waits between this read and the hub's change, so the hub never gets older contacts
   // after newer ones. The same goes for signing in.
   contacts = Frozen.of(saved.contacts_of(player))

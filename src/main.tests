@@ -360,14 +360,50 @@ test "a player can go invisible while the disk is failing" {
   })
 }
 
+// Sends a request many times over, and returns how many milliseconds it takes to get every `ok`.
+fn time_flood(connection: Str, line: Str, count: Size) -> Int {
+  since = checkpoint()
+  replies = "ok\n".repeat(count)
+  flood = "{line}\n".repeat(count)
+  reply = write_bytes_until(connection, flood, 30s, reply => reply.bytes().size >= replies.size)
+  expect reply.bytes() == replies
+  checkpoint().at - since.at
+}
+
 test "a flood of changes is slowed to five a second, and none is dropped" {
   with_server(() => {
     sign_in("ann")
-    since = checkpoint()
-    flood = "{publish()}\n".repeat(100)
-    reply = write_bytes_until("ann", flood, 30s, reply => reply.bytes().size >= 300)
-    expect reply.bytes() == "ok\n".repeat(100)
-    expect 9_900 <= checkpoint().at - since.at <= 10_500
+    expect 9_900 <= time_flood("ann", publish(), 100) <= 10_500
+  })
+}
+
+test "a flood of changes to contacts is slowed in the same way, once the player has published" {
+  with_server(() => {
+    line = each("block bo", "unblock bo", "unfriend bo")
+    sign_in("ann")
+    expect time_flood("ann", line, 100) < 1000
+
+    expect send("ann", publish()) == "ok"
+    wait(1s)
+    expect 9_900 <= time_flood("ann", line, 100) <= 10_500
+  })
+}
+
+test "reconnecting doesn't let a player start a new burst" {
+  with_server(() => {
+    sign_in("ann")
+    expect time_flood("ann", publish(), 50) < 500
+    expect send("laptop", hello("ann")) == "ok ann"
+    expect time_flood("laptop", publish(), 50) > 9_000
+  })
+}
+
+test "other requests are slowed to 100 a second, and don't hold up another player" {
+  with_server(() => {
+    for name in ["ann", "bo"] { sign_in(name) }
+    wait(1s)
+    expect 4_900 <= time_flood("ann", each("ping", "friends"), 3000) <= 5_500
+    expect time_flood("bo", "ping", 100) < 500
   })
 }
 

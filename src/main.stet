@@ -12,6 +12,9 @@ import ./names { Name }
 import ./saved { database }
 import ./talk
 
+// Every change to what's saved goes through the function whose claims say that blocks last.
+claim never uses saved_state.Database.change except [saved.change_contact]
+
 // Tells each player which of their friends' parties they can join.
 data Options is cli.Cli {
   listen: net.Address,  // where clients connect

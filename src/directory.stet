@@ -14,6 +14,8 @@ pub type Directory { visible: Table<Name, Player> = Table() }
     }
   }
 
+pub spec fn Directory.listed(self, name: Name) -> Player? { @visible.get(name) }
+
 pub fn Directory.new() -> Directory { Directory {} }
 
 pub fn Directory.visit_tables(edit self, edit visitor: Visitor) { @visible.visit(edit visitor) }
@@ -21,6 +23,10 @@ pub fn Directory.visit_tables(edit self, edit visitor: Visitor) { @visible.visit
 // Records the latest about a player, which is none if they're offline.
 pub fn Directory.update(edit self, name: Name, latest: Player?) {
   require if latest is some(player) { player.name == name }
+  claim identical(@listed(name), if latest?.presence.privacy == :invisible { none } else { latest })
+  claim every other: Name {
+    other == name or identical(@listed(other), (old self).listed(other))
+  }
 
   if latest is some(player) and player.is_visible() {
     @visible.put(name, player)
@@ -38,6 +44,21 @@ spec fn Directory.is_party_confirmed(self, player: Player) -> Bool {
   every name in player.presence.party {
     @seen_by(player, name) is some(member) and member.presence.party == player.presence.party
   }
+}
+
+// This only makes sense for a party that's confirmed.
+spec fn Directory.members(self, player: Player) -> [Player] {
+  player.presence.party.map(name => @seen_by(player, name) else player)
+}
+
+// What a watcher should be told about the player called `name`.
+pub spec fn Directory.true_answer(self, watcher: Player, name: Name) -> Answer {
+  opaque
+  host = @listed(name) else return :offline
+  if host.contacts.relations.get(watcher.name) != some(:friend) { return :offline }
+  if host.presence.party == watcher.presence.party { return :together }
+  if not @is_party_confirmed(watcher) or not @is_party_confirmed(host) { return :unavailable }
+  joining.verdict(@members(watcher), @members(host))
 }
 
 // Returns the whole of a player's party, or none unless all the others are visible and list the
@@ -107,12 +128,15 @@ pub fn Directory.answer(self, watcher: Player, name: Name) -> Answer {
     }
   }
 
+  claim result == @true_answer(watcher, name)
+
   friend = @visible.get(name) else return :offline
   if not friend.contacts.has_friend(watcher.name) { return :offline }
   if friend.presence.party == watcher.presence.party { return :together }
 
   newcomers = @party_of(watcher) else return :unavailable
   hosts = @party_of(friend) else return :unavailable
+  prove identical(newcomers, @members(watcher)) and identical(hosts, @members(friend))
   joining.admission(newcomers, hosts)
 }
 
@@ -126,4 +150,54 @@ pub fn hiding_is_leaving(directory: Directory, player: Player) -> ProofOnly<Bool
   hidden.update(player.name, player)
   gone.update(player.name, none)
   proof_only(identical(hidden, gone))
+}
+
+// Whether the player called `member` is visible, and is in the watcher's party or in the party of a
+// friend who lets the watcher see them.
+pub spec fn Directory.takes_part(self, member: Name, watcher: Player, friend: Name) -> Bool {
+  player = @listed(member) else return false
+  party = player.presence.party
+  party == watcher.presence.party
+    or (@listed(friend) is some(host)
+      and host.presence.party == party
+      and host.contacts.relations.get(watcher.name) == some(:friend))
+}
+
+// A change to one player can only change the answers that they take part in, before or after it.
+pub proof fn outsiders_dont_matter(
+  before: Directory,
+  after: Directory,
+  changed: Name,
+  watcher: Player,
+  friend: Name,
+) {
+  require every other: Name {
+    other == changed or identical(before.listed(other), after.listed(other))
+  }
+
+  require not before.takes_part(changed, watcher, friend)
+  require not after.takes_part(changed, watcher, friend)
+  claim before.true_answer(watcher, friend) == after.true_answer(watcher, friend)
+
+  unfold before.true_answer(watcher, friend)
+  unfold after.true_answer(watcher, friend)
+  if friend != changed
+      and before.listed(friend) is some(host)
+      and host.contacts.relations.get(watcher.name) == some(:friend) {
+    party_is_unaffected(before, after, changed, watcher)
+    party_is_unaffected(before, after, changed, host)
+  }
+}
+
+proof fn party_is_unaffected(before: Directory, after: Directory, changed: Name, player: Player) {
+  require every other: Name {
+    other == changed or identical(before.listed(other), after.listed(other))
+  }
+
+  require before.listed(changed)?.presence.party != player.presence.party
+  require after.listed(changed)?.presence.party != player.presence.party
+  claim before.is_party_confirmed(player) == after.is_party_confirmed(player)
+  claim if before.is_party_confirmed(player) {
+    identical(before.members(player), after.members(player))
+  }
 }

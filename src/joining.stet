@@ -72,6 +72,15 @@ spec fn has_common_map(members: [Player]) -> Bool {
   }
 }
 
+// The whole rule as one value, so that claims can compare the answers in two situations.
+pub spec fn verdict(newcomers: [Player], hosts: [Player]) -> Answer {
+  everyone = hosts + newcomers
+  if not is_free_of_blocks(everyone) or not privacy_allows(newcomers, hosts) { return :unavailable }
+  if not has_room(newcomers, hosts) { return :full }
+  if not has_one_version(everyone) { return :version }
+  if has_common_map(everyone) { :joinable } else { :maps }
+}
+
 // ## The decision
 
 // Returns `:joinable` if all the newcomers could join the hosts, and otherwise the reason to show.
@@ -94,6 +103,8 @@ pub fn admission(newcomers: [Player], hosts: [Player]) -> Answer {
   claim (result is :version) == (is_allowed and fits and not has_one_version(everyone))
   claim (result is :maps)
     == (is_allowed and fits and has_one_version(everyone) and not has_common_map(everyone))
+
+  claim result == verdict(newcomers, hosts)
 
   members = hosts + newcomers
 

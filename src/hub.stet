@@ -21,6 +21,10 @@ pub type Login { pub readonly name: Name, id: Int }
 // A player who hasn't published yet seems to be offline, and gets no notices.
 data Session { login_id: Int, contacts: Frozen<Contacts>, presence: Frozen<Presence>? = none }
 
+fn Session.player(self, name: Name) -> Player? {
+  Player { name, presence: try @presence, contacts: @contacts }
+}
+
 pub type Hub {
   sessions: Table<Name, Session> = Table(),
   directory: Directory = Directory(),
@@ -30,6 +34,26 @@ pub type Hub {
   // that happened to `sign_out`, friends would go on seeing a player who had left.
   stale: Table<Name, Set<Name>> = Table(),
   logins: Int = 0,
+}
+  // **The directory is up to date.** It has the latest presence and contacts of each player who is
+  // signed in and has published that they're visible, and it has nobody else.
+  claim every name: Name { is_listing_of(@directory.listed(name), @sessions.get(name)) }
+
+  // No login's id is used again.
+  claim every name: Name {
+    if @sessions.get(name) is some(session) { session.login_id <= @logins }
+  }
+
+spec fn is_listing_of(listing: Player?, latest: Session?) -> Bool {
+  if latest is some(session)
+      and session.presence is some(presence)
+      and presence.privacy is not :invisible {
+    listing is some(player)
+      and identical(player.presence, presence)
+      and identical(player.contacts, session.contacts)
+  } else {
+    listing is none
+  }
 }
 
 // The connection's player has signed in on another one.
@@ -47,15 +71,23 @@ pub fn Hub.is_current(self, login: Login) -> Bool {
   @sessions.get(login.name) is some(session) and session.login_id == login.id
 }
 
-fn Hub.player(self, name: Name) -> Player? {
-  session = try @sessions.get(name)
-  Player { name, presence: try session.presence, contacts: session.contacts }
+fn Hub.player(self, name: Name) -> Player? { (try @sessions.get(name)).player(name) }
+
+spec fn Hub.has_same_sessions(self, was: Hub, but: Name?) -> Bool {
+  every name: Name {
+    but == name or identical(@sessions.get(name), was.sessions.get(name))
+  }
 }
 
 // ## Changes
 
 // The newest connection wins, so a player whose last one went dead isn't locked out.
 pub fn Hub.sign_in(edit self, edit tx: Tx, name: Name, contacts: Frozen<Contacts>) -> Login {
+  // The player starts with the given contacts and no presence, and any earlier login is void.
+  claim result.name == name and result.id > old @logins
+  claim identical(@sessions.get(name), some(Session { login_id: result.id, contacts }))
+  claim @has_same_sessions(old self, but: name)
+
   @logins += 1
   @set_session(edit tx, name, Session { login_id: @logins, contacts })
   @stale.put(name, Set())
@@ -64,12 +96,27 @@ pub fn Hub.sign_in(edit self, edit tx: Tx, name: Name, contacts: Frozen<Contacts
 }
 
 pub fn Hub.sign_out(edit self, edit tx: Tx, login: Login) {
+  claim if (old self).is_current(login) {
+    @sessions.get(login.name) is none and @has_same_sessions(old self, but: login.name)
+  } else {
+    identical(self, old self)
+  }
+
   if not @is_current(login) { return }
   @set_session(edit tx, login.name, none)
   @stale.remove(login.name)
 }
 
 pub fn Hub.publish(edit self, edit tx: Tx, login: Login, presence: Frozen<Presence>) {
+  claim succeeds == (old self).is_current(login)
+  claim if fails { identical(self, old self) }
+  claim if succeeds {
+    (old @sessions).get(login.name) is some(was)
+      and identical(@sessions.get(login.name), some(Session { ..was, presence }))
+  }
+
+  claim @has_same_sessions(old self, but: login.name)
+
   if not @is_current(login) { fail Replaced {} }
   @set_session(edit tx, login.name, Session { ..@sessions.at(login.name), presence })
 }
@@ -77,6 +124,16 @@ pub fn Hub.publish(edit self, edit tx: Tx, login: Login, presence: Frozen<Presen
 // This takes no Login, since a connection may be replaced while it saves a block, and the block
 // has to reach the new one.
 pub fn Hub.set_contacts(edit self, edit tx: Tx, name: Name, contacts: Frozen<Contacts>) {
+  claim if (old @sessions).get(name) is some(was) {
+    @sessions.get(name) is some(now)
+      and now.contacts == contacts
+      and identical(now, Session { ..was, contacts: now.contacts })
+  } else {
+    @sessions.get(name) is none
+  }
+
+  claim @has_same_sessions(old self, but: name)
+
   session = @sessions.get(name) else return
   if session.contacts == contacts { return }  // so that listing them doesn't wake every friend
   @set_session(edit tx, name, Session { ..session, contacts })
@@ -85,13 +142,17 @@ pub fn Hub.set_contacts(edit self, edit tx: Tx, name: Name, contacts: Frozen<Con
 // Every change to a session goes through here. It affects both the party and the friends that the
 // player had, and those that they have now.
 fn Hub.set_session(edit self, edit tx: Tx, name: Name, latest: Session?) {
+  proved require if latest is some(session) { session.login_id <= @logins }
+  claim identical(@sessions.get(name), latest) and @has_same_sessions(old self, but: name)
+  claim @logins == old @logins
+
   @mark_dependents(edit tx, name)
   match latest {
     some(session) => @sessions.put(name, session)
     none => @sessions.remove(name)
   }
 
-  @directory.update(name, @player(name))
+  @directory.update(name, latest?.player(name))
   @mark_dependents(edit tx, name)
 }
 

@@ -19,6 +19,8 @@ pub fn Contacts.has_friend(self, other: Name) -> Bool { @relations.get(other) is
 pub fn Contacts.has_blocked(self, other: Name) -> Bool { @relations.get(other) is some(:blocked) }
 
 pub fn Contacts.with_relation(self, wanted: Relation) -> List<Name> {
+  claim every name: Name { result.has(name) == (@relations.get(name) == wanted) }
+
   @relations.filter_map((name, relation) => if relation == wanted { name } else { none })
 }
 

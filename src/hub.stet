@@ -3,6 +3,8 @@
 //
 // A change only marks answers as stale. Each watcher's own connection works them out again when
 // it's ready to send, so a slow client skips to the latest answers, and holds nobody up.
+part proofs/hub
+
 import shared_state { SharedState, Table, Tx, Visitor }
 import tasks
 import ./contacts { Contacts }
@@ -44,6 +46,10 @@ pub type Hub {
     if @sessions.get(name) is some(session) { session.login_id <= @logins }
   }
 
+  // **No change is missed.** Each answer that changes is marked stale, and stays so until its own
+  // watcher takes it.
+  claim every method except [take_news] { @marks_changes_since(old self) }
+
 spec fn is_listing_of(listing: Player?, latest: Session?) -> Bool {
   if latest is some(session)
       and session.presence is some(presence)
@@ -63,6 +69,7 @@ fn Hub.visit_tables(edit self, edit visitor: Visitor) {
   @sessions.visit(edit visitor)
   @directory.visit_tables(edit visitor)
   @stale.visit(edit visitor)
+  proof same_sessions_same_answers(old self, self)
 }
 
 pub fn new() -> SharedState<Hub> { shared_state.new(Hub {}, Hub.visit_tables) }
@@ -72,6 +79,44 @@ pub fn Hub.is_current(self, login: Login) -> Bool {
 }
 
 fn Hub.player(self, name: Name) -> Player? { (try @sessions.get(name)).player(name) }
+
+// ## Words for the claims
+
+spec fn Hub.published(self, name: Name) -> Player? {
+  session = try @sessions.get(name)
+  presence = try session.presence
+  if presence.party.has(name) {
+    Player { name, presence, contacts: session.contacts }
+  } else {
+    none
+  }
+}
+
+// What a watcher should have been told about a friend. It's none until the watcher has published,
+// and for anyone who isn't their friend.
+pub spec fn Hub.true_answer(self, watcher: Name, friend: Name) -> Answer? {
+  player = try @published(watcher)
+  if player.contacts.has_friend(friend) { @directory.true_answer(player, friend) } else { none }
+}
+
+pub spec fn Hub.is_stale(self, watcher: Name, friend: Name) -> Bool {
+  @stale.get(watcher) is some(friends) and friends.has(friend)
+}
+
+spec fn Hub.is_still_signed_in(self, was: Hub, name: Name) -> Bool {
+  was.sessions.get(name) is some(session) and @sessions.get(name)?.login_id == session.login_id
+}
+
+pub spec fn Hub.marks_changes_since(self, was: Hub) -> Bool {
+  every watcher: Name {
+    every friend: Name {
+      has_changed = @true_answer(watcher, friend) != was.true_answer(watcher, friend)
+      if @is_still_signed_in(was, watcher) and (has_changed or was.is_stale(watcher, friend)) {
+        @is_stale(watcher, friend)
+      }
+    }
+  }
+}
 
 spec fn Hub.has_same_sessions(self, was: Hub, but: Name?) -> Bool {
   every name: Name {
@@ -145,30 +190,69 @@ fn Hub.set_session(edit self, edit tx: Tx, name: Name, latest: Session?) {
   proved require if latest is some(session) { session.login_id <= @logins }
   claim identical(@sessions.get(name), latest) and @has_same_sessions(old self, but: name)
   claim @logins == old @logins
+  claim @keeps_marks(old self)
+  claim every watcher: Name {
+    every friend: Name {
+      @true_answer(watcher, friend) == (old self).true_answer(watcher, friend)
+        or @is_stale(watcher, friend)
+    }
+  }
 
   @mark_dependents(edit tx, name)
+  spec before = self
   match latest {
     some(session) => @sessions.put(name, session)
     none => @sessions.remove(name)
   }
 
   @directory.update(name, latest?.player(name))
+  proof only_dependents_change(before, self, name)
   @mark_dependents(edit tx, name)
 }
 
 // Marks each answer that depends on this player: those that their party sees, and those about it.
 // An invisible player never causes anyone else to be woken, which might show in their timing.
 fn Hub.mark_dependents(edit self, edit tx: Tx, name: Name) {
+  claim @only_adds_marks(old self)
+  claim every watcher: Name {
+    every friend: Name {
+      if @depends_on(watcher, friend, name) { @is_stale(watcher, friend) }
+    }
+  }
+
   player = @player(name) else return
   affected: List<Name> = if player.is_visible() { player.presence.party } else { [name] }
-  for member_name in affected {
+  for done, member_name in affected {
+    invariant @only_adds_marks(old self)
+    invariant every earlier in affected[..done] {
+      if @published(earlier) is some(member) and member.presence.party == player.presence.party {
+        every friend: Name {
+          if member.contacts.has_friend(friend) { @has_marked(member, friend) }
+        }
+      }
+    }
+
     member = @player(member_name) else continue
     if member.presence.party != player.presence.party { continue }
-    for friend in member.contacts.with_relation(:friend) {
-      @mark(edit tx, member_name, friend)
-      if member.is_visible() and @is_watching(friend, member_name) {
-        @mark(edit tx, friend, member_name)
-      }
+    @mark_friends(edit tx, member)
+  }
+}
+
+// Marks what this player sees of their friends, and what those friends see of them.
+fn Hub.mark_friends(edit self, edit tx: Tx, member: Player) {
+  claim @only_adds_marks(old self)
+  claim every friend: Name {
+    if member.contacts.has_friend(friend) { @has_marked(member, friend) }
+  }
+
+  friends = member.contacts.with_relation(:friend)
+  for done, friend in friends {
+    invariant @only_adds_marks(old self)
+    invariant every earlier in friends[..done] { @has_marked(member, earlier) }
+
+    @mark(edit tx, member.name, friend)
+    if member.is_visible() and @is_watching(friend, member.name) {
+      @mark(edit tx, friend, member.name)
     }
   }
 }
@@ -179,6 +263,8 @@ fn Hub.is_watching(self, watcher: Name, friend: Name) -> Bool {
 }
 
 fn Hub.mark(edit self, edit tx: Tx, watcher: Name, friend: Name) {
+  claim @only_adds_marks(old self) and @is_stale(watcher, friend)
+
   if @stale.at(watcher).is_empty() { tx.wake_all(news_for(watcher)) }
   if not @stale.at(watcher).has(friend) { @stale.at_to_edit(watcher).add(friend) }
 }

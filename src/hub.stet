@@ -10,7 +10,7 @@ import tasks
 import ./contacts { Contacts }
 import ./directory { Directory }
 import ./joining { Answer }
-import ./names { Name }
+import ./names { Name, is_in_name_order }
 import ./players { Player, Presence }
 
 const news = tasks.Notify.new()
@@ -48,7 +48,9 @@ pub type Hub {
 
   // **No change is missed.** Each answer that changes is marked stale, and stays so until its own
   // watcher takes it.
-  claim every method except [take_news] { @marks_changes_since(old self) }
+  claim every method except [take_news] {
+    every watcher: Name { @marks_changes_since(old self, watcher) }
+  }
 
 spec fn is_listing_of(listing: Player?, latest: Session?) -> Bool {
   if latest is some(session)
@@ -107,13 +109,11 @@ spec fn Hub.is_still_signed_in(self, was: Hub, name: Name) -> Bool {
   was.sessions.get(name) is some(session) and @sessions.get(name)?.login_id == session.login_id
 }
 
-pub spec fn Hub.marks_changes_since(self, was: Hub) -> Bool {
-  every watcher: Name {
-    every friend: Name {
-      has_changed = @true_answer(watcher, friend) != was.true_answer(watcher, friend)
-      if @is_still_signed_in(was, watcher) and (has_changed or was.is_stale(watcher, friend)) {
-        @is_stale(watcher, friend)
-      }
+pub spec fn Hub.marks_changes_since(self, was: Hub, watcher: Name) -> Bool {
+  every friend: Name {
+    has_changed = @true_answer(watcher, friend) != was.true_answer(watcher, friend)
+    if @is_still_signed_in(was, watcher) and (has_changed or was.is_stale(watcher, friend)) {
+      @is_stale(watcher, friend)
     }
   }
 }
@@ -275,12 +275,32 @@ fn Hub.mark(edit self, edit tx: Tx, watcher: Name, friend: Name) {
 pub fn news_for(name: Name) -> tasks.Notify { news.derive_from_text(name) }
 
 pub fn Hub.has_news(self, login: Login) -> Bool {
+  claim every friend: Name {
+    if @is_stale(login.name, friend) { result }
+  }
+
   not @is_current(login) or not @stale.at(login.name).is_empty()
 }
 
 // Returns the latest of each answer that may have changed, or none for someone who is no longer a
 // friend. They're sorted by name, so that their order says nothing about what changed them.
 pub fn Hub.take_news(edit self, login: Login) -> List<(Name, Answer?)> {
+  claim succeeds == (old self).is_current(login)
+  claim if succeeds { is_in_name_order(result) }
+  claim if succeeds {
+    every (friend, answer) in result { answer == (old self).true_answer(login.name, friend) }
+  }
+
+  claim if succeeds {
+    every friend: Name {
+      (old self).is_stale(login.name, friend) == any (name, _) in result { name == friend }
+    }
+  }
+
+  // Nothing else changes.
+  claim identical(self, Hub { ..old self, stale: @stale })
+  claim every other: Name { other == login.name or @marks_changes_since(old self, other) }
+
   if not @is_current(login) { fail Replaced {} }
   stale = @stale.at(login.name).keys()
   if stale.is_empty() { return [] }

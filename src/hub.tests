@@ -161,13 +161,9 @@ fn World.play(edit self, step: Step) {
 }
 
 fn World.notices(edit self, who: Who) -> List<(Name, Answer)> {
-  var notices = List<(Name, Answer)>()
-  if not @people[who].is_online { return notices }
-  for (name, latest) in @hub.take_news(@logins[who]) {
-    if @boards[who].update(name, latest) is some(answer) { notices.push((name, answer)) }
-  }
-
-  notices
+  if not @people[who].is_online { return [] }
+  news = @hub.take_news(@logins[who])
+  @boards[who].catch_up(news)
 }
 
 // ## Tests

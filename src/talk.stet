@@ -13,6 +13,7 @@ import ./contacts { Action, Contacts, Refusal }
 import ./hub { Live, Login, Replaced }
 import ./modes { Modes }
 import ./names { Name }
+import ./notices
 import ./pace
 import ./protocol { BadLine, Request }
 import ./publishing { BadPresence }
@@ -106,12 +107,8 @@ fn check_current(login: Login) {
 }
 
 fn send_notices(edit connection: listener.Connection, login: Login, edit shown: Board) {
-  var notices = ""
-  for (name, latest) in shared_state.change(Live, (live, _) => live.take_news(login)) {
-    if shown.update(name, latest) is some(answer) { notices.add("notice {name} {answer.name}\n") }
-  }
-
-  if not notices.is_empty() { connection.send(notices) }
+  text = notices.take_text(login, edit shown)
+  if not text.is_empty() { connection.send(text) }
 }
 
 fn respond(login: Login, request: Request) -> Text {

@@ -118,6 +118,19 @@ pub spec fn Hub.marks_changes_since(self, was: Hub, watcher: Name) -> Bool {
   }
 }
 
+pub spec fn Hub.differs_only_in(self, other: Hub, player: Name) -> Bool {
+  every name: Name {
+    name == player or identical(@published(name), other.published(name))
+  }
+}
+
+// Whether the player is offline, hasn't published, is invisible or has blocked the watcher.
+pub spec fn Hub.hides(self, player: Name, watcher: Name) -> Bool {
+  session = @sessions.get(player) else return true
+  presence = session.presence else return true
+  presence.privacy is :invisible or session.contacts.relations.get(watcher) == some(:blocked)
+}
+
 spec fn Hub.has_same_sessions(self, was: Hub, but: Name?) -> Bool {
   every name: Name {
     but == name or identical(@sessions.get(name), was.sessions.get(name))

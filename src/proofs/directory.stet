@@ -60,3 +60,50 @@ proof fn party_is_unaffected(before: Directory, after: Directory, changed: Name,
     identical(before.members(player), after.members(player))
   }
 }
+
+// To a watcher, a player who has blocked them is just like one who isn't listed.
+pub proof fn blockers_dont_matter(
+  a: Directory,
+  b: Directory,
+  player: Name,
+  watcher: Player,
+  friend: Name,
+) {
+  require every other: Name {
+    other == player or identical(a.listed(other), b.listed(other))
+  }
+
+  require player != watcher.name
+  require if a.listed(player) is some(blocker) { blocker.contacts.has_blocked(watcher.name) }
+  require if b.listed(player) is some(blocker) { blocker.contacts.has_blocked(watcher.name) }
+  claim a.true_answer(watcher, friend) == b.true_answer(watcher, friend)
+
+  unfold a.true_answer(watcher, friend)
+  unfold b.true_answer(watcher, friend)
+  if friend != player and a.listed(friend) is some(host) {
+    if watcher.presence.party.has(player) or host.presence.party.has(player) {
+      blocker_spoils_the_join(a, player, watcher, host)
+      blocker_spoils_the_join(b, player, watcher, host)
+    } else {
+      prove identical(a.members(watcher), b.members(watcher))
+      prove identical(a.members(host), b.members(host))
+    }
+  }
+}
+
+proof fn blocker_spoils_the_join(listing: Directory, player: Name, watcher: Player, host: Player) {
+  require player != watcher.name and player != host.name
+  require watcher.presence.party.has(player) or host.presence.party.has(player)
+  require if listing.listed(player) is some(blocker) { blocker.contacts.has_blocked(watcher.name) }
+  claim if listing.is_party_confirmed(watcher) and listing.is_party_confirmed(host) {
+    joining.verdict(listing.members(watcher), listing.members(host)) is :unavailable
+  }
+
+  if listing.is_party_confirmed(watcher)
+      and listing.is_party_confirmed(host)
+      and listing.listed(player) is some(blocker) {
+    everyone = listing.members(host) + listing.members(watcher)
+    prove any member in everyone { identical(member, watcher) }
+    prove any member in everyone { identical(member, blocker) }
+  }
+}

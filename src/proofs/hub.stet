@@ -1,4 +1,4 @@
-// Why the hub marks every answer that changes.
+// Why the hub marks every answer that changes, and why a hidden player changes none.
 part of hub
 
 // Whether a change to the player called `name` could change this answer.
@@ -67,6 +67,18 @@ proof fn same_sessions_same_answers(a: Hub, b: Hub) {
   } by {
     if a.published(watcher) is some(player) {
       directory.only_listings_matter(a.directory, b.directory, player, friend)
+    }
+  }
+}
+
+pub proof fn hidden_players_dont_matter(a: Hub, b: Hub, player: Name, watcher: Name) {
+  require a.differs_only_in(b, player) and watcher != player
+  require a.hides(player, watcher) and b.hides(player, watcher)
+  claim every friend: Name {
+    a.true_answer(watcher, friend) == b.true_answer(watcher, friend)
+  } by {
+    if a.published(watcher) is some(viewer) {
+      directory.blockers_dont_matter(a.directory, b.directory, player, viewer, friend)
     }
   }
 }

@@ -1,15 +1,7 @@
 // Plays generated histories on a Hub, and compares the notices with a model of the spec.
 import ./board { Board }
 import ./contacts { Relation }
-import ./players { Privacy }
-
-// With so few players and choices, random steps often meet.
-type Who = ann | bo | cy | di | eve
-
-fn Who.player_name(self) -> Name { Name.of(@name) else panic("each case is a valid name") }
-
-type Look = usual | duo | trio | old_version | other_map | both_maps | privacy(Privacy)
-type Group = List<Who> where it.size <= 3
+import ./model { Group, Look, Person, Who, maps_of, places_of }
 
 type Step =
   | regroup(Group)           // Each of these publishes the group as their party.
@@ -21,112 +13,40 @@ type Step =
 
 type Steps = List<Step> where it.size <= 24
 
-// ## The model
-
-data Person {
-  is_online: Bool = true,
-  party: Set<Who>,
-  look: Look = :usual,
-  relations: Map<Who, Relation>,
-}
-
-fn Person.is_visible(self) -> Bool { @is_online and @look != :privacy(:invisible) }
-
-table places_of(look: Look) -> Int {
-  :duo  => 2
-  :trio => 3
-  else  => 4
-}
-
-fn maps_of(look: Look) -> List<Text> {
-  match look {
-    :other_map => ["port"]
-    :both_maps => ["dust", "port"]
-    else => ["dust"]
-  }
-}
-
-// This is written from SPEC.md and NOTES.md, and calls none of the broker's code.
-fn expected(people: Map<Who, Person>, watcher: Who, friend: Who) -> Answer {
-  if not people[friend].is_visible() or people[friend].relations.get(watcher) != some(:friend) {
-    return :offline
-  }
-
-  newcomers = people[watcher].party
-  hosts = people[friend].party
-  if newcomers == hosts { return :together }
-
-  for who in newcomers {
-    if people[who].party != newcomers { return :unavailable }
-    if who != watcher and not people[who].is_visible() { return :unavailable }
-  }
-
-  for who in hosts {
-    host = people[who]
-    if host.party != hosts or not host.is_visible() or host.look == :privacy(:closed) {
-      return :unavailable
-    }
-
-    has_stranger = newcomers.any(newcomer => host.relations.get(newcomer) != some(:friend))
-    if host.look == :privacy(:friends) and has_stranger { return :unavailable }
-  }
-
-  everyone = newcomers.union(hosts)
-  for who in everyone {
-    for other, relation in people[who].relations {
-      if relation is :blocked and everyone.has(other) { return :unavailable }
-    }
-  }
-
-  if hosts.any(who => places_of(people[who].look) < everyone.size) { return :full }
-  if 0 < everyone.count(who => people[who].look is :old_version) < everyone.size { return :version }
-  for map in ["dust", "port"] {
-    if everyone.all(who => maps_of(people[who].look).has(map)) { return :joinable }
-  }
-
-  :maps
-}
-
-// ## The real thing
-
 // A Hub, with the people who use it and what each connection has been told.
 type World {
-  people: Map<Who, Person> = Map(),
+  people: Map<Who, Person>,
   hub: Hub = Hub {},
   logins: Map<Who, Login> = Map(),
   boards: Map<Who, Board> = Map(),
 }
 
-// Everyone starts out online, alone, and friends with everyone else.
 fn World.new() -> World {
-  var world = World {}
-  for who in Who.all {
-    relations = Map.of(Who.all.filter(other => other != who), other => (other, Relation.friend))
-    world.people[who] = Person { party: Set.of([who]), relations }
-    world.play(:reconnect(who))
-  }
-
+  var world = World { people: model.first_people() }
+  for who in Who.all { world.play(:reconnect(who)) }
   world
 }
 
-fn Person.contacts(self) -> Frozen<Contacts> {
-  pairs = @relations.map((other, relation) => (other.player_name(), relation))
+fn contacts_of(person: Person) -> Frozen<Contacts> {
+  pairs = person.relations.map((other, relation) => (other.player_name(), relation))
   Frozen.of(Contacts { relations: Map.of_pairs(pairs) })
 }
 
-fn Person.presence(self) -> Frozen<Presence> {
+fn presence_of(person: Person) -> Frozen<Presence> {
   Frozen.of(Presence {
-    party: @party.map(who => who.player_name()).sorted(),
-    places: places_of(@look),
-    version: if @look is :old_version { "1" } else { "2" },
-    maps: Set.of(maps_of(@look)),
-    privacy: if @look is :privacy(choice) { choice } else { :open },
+    party: person.party.map(who => who.player_name()).sorted(),
+    places: places_of(person.look),
+    version: if person.look is :old_version { "1" } else { "2" },
+    maps: Set.of(maps_of(person.look)),
+    privacy: if person.look is :privacy(choice) { choice } else { :open },
   })
 }
 
 fn World.publish(edit self, who: Who) {
   var tx = Tx.for_test()
-  if @people[who].is_online { @hub.publish(edit tx, @logins[who], @people[who].presence()) }
+  if @people[who].is_online {
+    @hub.publish(edit tx, @logins[who], presence_of(@people[who]))
+  }
 }
 
 fn World.play(edit self, step: Step) {
@@ -145,7 +65,7 @@ fn World.play(edit self, step: Step) {
       if who == other { return }
       @people[who].relations.swap_remove(other)
       if latest is some(relation) { @people[who].relations[other] = relation }
-      @hub.set_contacts(edit tx, who.player_name(), @people[who].contacts())
+      @hub.set_contacts(edit tx, who.player_name(), contacts_of(@people[who]))
     }
     :disconnect(who) => {
       @people[who].is_online = false
@@ -153,7 +73,7 @@ fn World.play(edit self, step: Step) {
     }
     :reconnect(who) => {
       @people[who].is_online = true
-      @logins[who] = @hub.sign_in(edit tx, who.player_name(), @people[who].contacts())
+      @logins[who] = @hub.sign_in(edit tx, who.player_name(), contacts_of(@people[who]))
       @boards[who] = Board()
       @publish(who)
     }
@@ -177,18 +97,7 @@ test "each watcher is told exactly the changes in the model's answers" (steps: S
       // One watcher falls behind, and catches up only now and then.
       if not world.people[watcher].is_online or (watcher == slow and index % 4 != 3) { continue }
 
-      var changes = List<(Name, Answer)>()
-      for friend in Who.all {
-        if world.people[watcher].relations.get(friend) != some(:friend) {
-          told.swap_remove((watcher, friend))
-          continue
-        }
-
-        answer = expected(world.people, watcher, friend)
-        if told.get((watcher, friend)) != answer { changes.push((friend.player_name(), answer)) }
-        told[(watcher, friend)] = answer
-      }
-
+      changes = model.due_notices(world.people, watcher, edit told)
       expect world.notices(watcher) == changes
     }
   }
@@ -241,7 +150,7 @@ test "a connection that has been replaced can't touch the new one" {
   world.play(:reconnect(:ann))
   _ = world.notices(:bo)
 
-  expect world.hub.publish(edit tx, replaced, world.people[:bo].presence()) fails Replaced {}
+  expect world.hub.publish(edit tx, replaced, presence_of(world.people[:bo])) fails Replaced {}
   expect world.hub.take_news(replaced) fails Replaced {}
   world.hub.sign_out(edit tx, replaced)
   expect world.notices(:bo).is_empty()

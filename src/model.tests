@@ -1,0 +1,109 @@
+// A model of the spec, which generated histories are checked against.
+import ./contacts { Relation }
+import ./joining { Answer }
+import ./names { Name }
+import ./players { Privacy }
+
+// With so few players and choices, random steps often meet.
+pub type Who = ann | bo | cy | di | eve
+
+pub fn Who.player_name(self) -> Name { Name.of(@name) else panic("each case is a valid name") }
+
+pub type Look = usual | duo | trio | old_version | other_map | both_maps | privacy(Privacy)
+pub type Group = List<Who> where it.size <= 3
+
+pub data Person {
+  is_online: Bool = true,
+  party: Set<Who>,
+  look: Look = :usual,
+  relations: Map<Who, Relation>,
+}
+
+fn Person.is_visible(self) -> Bool { @is_online and @look != :privacy(:invisible) }
+
+pub table places_of(look: Look) -> Int {
+  :duo  => 2
+  :trio => 3
+  else  => 4
+}
+
+pub fn maps_of(look: Look) -> List<Text> {
+  match look {
+    :other_map => ["port"]
+    :both_maps => ["dust", "port"]
+    else => ["dust"]
+  }
+}
+
+// This is written from SPEC.md and NOTES.md, and calls none of the broker's code.
+fn expected(people: Map<Who, Person>, watcher: Who, friend: Who) -> Answer {
+  if not people[friend].is_visible() or people[friend].relations.get(watcher) != some(:friend) {
+    return :offline
+  }
+
+  newcomers = people[watcher].party
+  hosts = people[friend].party
+  if newcomers == hosts { return :together }
+
+  for who in newcomers {
+    if people[who].party != newcomers { return :unavailable }
+    if who != watcher and not people[who].is_visible() { return :unavailable }
+  }
+
+  for who in hosts {
+    host = people[who]
+    if host.party != hosts or not host.is_visible() or host.look == :privacy(:closed) {
+      return :unavailable
+    }
+
+    has_stranger = newcomers.any(newcomer => host.relations.get(newcomer) != some(:friend))
+    if host.look == :privacy(:friends) and has_stranger { return :unavailable }
+  }
+
+  everyone = newcomers.union(hosts)
+  for who in everyone {
+    for other, relation in people[who].relations {
+      if relation is :blocked and everyone.has(other) { return :unavailable }
+    }
+  }
+
+  if hosts.any(who => places_of(people[who].look) < everyone.size) { return :full }
+  if 0 < everyone.count(who => people[who].look is :old_version) < everyone.size { return :version }
+  for map in ["dust", "port"] {
+    if everyone.all(who => maps_of(people[who].look).has(map)) { return :joinable }
+  }
+
+  :maps
+}
+
+// Everyone starts out online, alone, and friends with everyone else.
+pub fn first_people() -> Map<Who, Person> {
+  Map.of(Who.all, who => {
+    relations = Map.of(Who.all.filter(other => other != who), other => (other, Relation.friend))
+    (who, Person { party: Set.of([who]), relations })
+  })
+}
+
+// What each watcher's connection was last told about each friend.
+pub type Told = Map<(Who, Who), Answer>
+
+// Returns the notices that a watcher is due, and records them.
+pub fn due_notices(
+  people: Map<Who, Person>,
+  watcher: Who,
+  edit told: Told,
+) -> List<(Name, Answer)> {
+  var changes = List<(Name, Answer)>()
+  for friend in Who.all {
+    if people[watcher].relations.get(friend) != some(:friend) {
+      told.swap_remove((watcher, friend))
+      continue
+    }
+
+    answer = expected(people, watcher, friend)
+    if told.get((watcher, friend)) != answer { changes.push((friend.player_name(), answer)) }
+    told[(watcher, friend)] = answer
+  }
+
+  changes
+}

@@ -4,6 +4,8 @@ import server/scenarios {
   checkpoint, close, power_loss, send_sigterm, set_disk_fault, start, wait, write_bytes,
   write_bytes_until,
 }
+import ./contacts { Action, Relation }
+import ./model { Group, Look, Person, Told, Who }
 
 with scenarios
 
@@ -13,7 +15,7 @@ const arguments: List<Text> = ["--listen", "127.0.0.1:8090", "--tokens", "tokens
 fn hello(name: Str) -> Text { "hello the-secret-token-of-{name}" }
 
 fn with_server(scenario: fn()) {
-  tokens = players.map(name => "{name} 0 the-secret-token-of-{name}\n").join("")
+  tokens = Who.all.map(who => "{who.name} 0 the-secret-token-of-{who.name}\n").join("")
   scenarios.run(
     main,
     settings: arguments.map(word => word[..]),
@@ -484,5 +486,141 @@ test "a block whose connection was stopped as it saved counts once it's listed o
 
     sign_in("ann")
     expect send("ann", "friend bo\n{publish()}") == "ok\nok\nnotice bo {answer}"
+  })
+}
+
+// ## The whole broker against the model
+
+type Move =
+  | regroup(Group)  // Each of these publishes the group as their party.
+  | change_look(Who, Look)
+  | ask(Who, Action, Who)  // A player who is offline signs in just for this.
+  | disconnect(Who)
+  | reconnect(Who)
+  | power_cut
+
+type Moves = List<Move> where it.size <= 12
+
+type Game { people: Map<Who, Person>, told: Told = Map() }
+
+fn publish_line(person: Person) -> Text {
+  publish(
+    party: person.party.map(who => "{who.name}").join(","),
+    mode: match person.look {
+      :duo => "duo"
+      :trio => "trio"
+      else => "squad"
+    },
+    version: if person.look is :old_version { "1" } else { "2" },
+    maps: model.maps_of(person.look).join(","),
+    privacy: if person.look is :privacy(choice) { choice.name } else { "open" },
+  )
+}
+
+// The lines that a player is due. One who is offline or hasn't published gets none.
+fn Game.due(edit self, who: Who) -> List<Text> {
+  if not @people[who].is_online { return [] }
+  model.due_notices(@people, who, edit @told).map(((name, answer)) => "notice {name} {answer.name}")
+}
+
+fn Game.check_everyone(edit self) {
+  for who in Who.all {
+    if @people[who].is_online {
+      expect send(who.name, "ping") == (@due(who) + ["ok"]).join("\n")
+    }
+  }
+}
+
+fn Game.request(edit self, who: Who, line: Str, reply: Text = "ok") {
+  expect send(who.name, line) == ([reply] + @due(who)).join("\n")
+  @check_everyone()
+}
+
+fn Game.publish(edit self, who: Who) {
+  if @people[who].is_online { @request(who, publish_line(@people[who])) }
+}
+
+// Makes a change of contacts in the model, and returns the reply that README.md gives for it.
+fn Game.relate(edit self, who: Who, action: Action, other: Who) -> Text {
+  if who == other { return "error yourself" }
+  edit relations = @people[who].relations
+  match (action, relations.get(other)) {
+    (:friend, some(:blocked)) => return "error blocked_by_you"
+    (:friend, _) => relations[other] = :friend
+    (:block, _) => relations[other] = :blocked
+    (:unfriend, some(:friend)) | (:unblock, some(:blocked)) => _ = relations.swap_remove(other)
+    (:unfriend | :unblock, _) => {}
+  }
+
+  "ok"
+}
+
+fn Game.listing(self, who: Who, relation: Relation) -> Text {
+  listed = Who.all.filter(other => @people[who].relations.get(other) == relation)
+  "ok" + listed.map(other => " {other.name}").join("")
+}
+
+fn Game.disconnect(edit self, who: Who) {
+  if @people[who].is_online { close(who.name) }
+  @people[who].is_online = false
+  @told.retain((pair, _) => pair.0 != who)
+}
+
+fn Game.play(edit self, move: Move) {
+  match move {
+    :regroup(group) => for who in group {
+      @people[who].party = Set.of(group)
+      @publish(who)
+    }
+    :change_look(who, look) => {
+      @people[who].look = look
+      @publish(who)
+    }
+    :ask(who, action, other) => {
+      if not @people[who].is_online { sign_in(who.name) }
+      reply = @relate(who, action, other)
+      @request(who, "{action.name} {other.name}", reply)
+      @request(who, "friends", @listing(who, :friend))
+      @request(who, "blocks", @listing(who, :blocked))
+      if not @people[who].is_online { close(who.name) }
+    }
+    :disconnect(who) => {
+      @disconnect(who)
+      wait(100ms)
+      @check_everyone()
+    }
+    :reconnect(who) => {
+      @play(:disconnect(who))
+      sign_in(who.name)
+      @people[who].is_online = true
+      @publish(who)
+    }
+    :power_cut => {
+      power_loss()
+      for who in Who.all { @disconnect(who) }
+      start([])
+      for who in Who.all { @play(:reconnect(who)) }
+    }
+  }
+}
+
+// The model knows nothing of a player who is invisible, or of who blocked whom, beyond what the
+// spec allows. So this also fails if any reply or notice gives those away.
+test "every line that the broker sends is the one that the model expects" (moves: Moves) {
+  set_time_limit(120s)
+  with_server(() => {
+    var game = Game { people: model.first_people() }
+    for who in Who.all {
+      game.people[who].is_online = false
+      sign_in(who.name)
+      for friend, _ in game.people[who].relations {
+        expect send(who.name, "friend {friend.name}") == "ok"
+      }
+
+      close(who.name)
+    }
+
+    for who in Who.all { game.play(:reconnect(who)) }
+    for move in moves { game.play(move) }
   })
 }

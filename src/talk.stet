@@ -38,6 +38,24 @@ pub const options: listener.Options = listener.Options {
 // However the connection ends, even in a panic, its player goes offline.
 unique type Online { login: Login } cleanup sign_out(login)
 
+// The hub is given saved contacts inside this, so that it never gets older ones after newer ones.
+fn without_waiting<T>(work: nonblocking fn() -> T) -> T { work() }
+
+spec fn is_as_saved(player: Name, contacts: Contacts) -> Bool {
+  last saved.contacts_of(player) returned found and identical(found, contacts)
+}
+
+fn sign_in(player: Name) -> Login {
+  claim before hub.Hub.sign_in(_, _, name, given) {
+    name == player and is_as_saved(player, given.value)
+  }
+
+  without_waiting(() => {
+    contacts = Frozen.of(saved.contacts_of(player))
+    shared_state.change(Live, (live, tx) => live.sign_in(edit tx, player, contacts))
+  })
+}
+
 fn sign_out(login: Login) {
   shared_state.change(Live, (live, tx) => live.sign_out(edit tx, login))
 }
@@ -47,6 +65,11 @@ pub fn handle_connection(
   tokens: config.Tokens,
   modes: Modes,
 ) {
+  // A connection only acts as the player whose token it gave.
+  claim before serve_player(_, player, _) {
+    last auth_throttle.verify_token_text returned :valid(owner) and owner == player
+  }
+
   connection.mark_idle()
   hello = connection.read_line(max_hello_size)
   token = protocol.parse_hello(hello) catch e { return connection.send("bye {e.name}\n") }
@@ -79,8 +102,7 @@ fn serve_player(edit connection: listener.Connection, name: Name, modes: Modes) 
   }
 
   pace.wait_for_turn(edit connection, pace.other_requests, name)
-  contacts = Frozen.of(saved.contacts_of(name))
-  login = shared_state.change(Live, (live, tx) => live.sign_in(edit tx, name, contacts))
+  login = sign_in(name)
   online = Online { login }
   connection.send("ok {name}\n")
 
@@ -112,6 +134,11 @@ fn send_notices(edit connection: listener.Connection, login: Login, edit shown: 
 }
 
 fn respond(login: Login, request: Request) -> Text {
+  // A change of contacts only gets `ok` if that very change was saved.
+  claim if succeeds and result == "ok" and request is :change_contact(action, other) {
+    saved.change_contact(login.name, action, other) returned _
+  }
+
   match request {
     :ping => "ok"
     :publish(published) => {
@@ -143,7 +170,6 @@ fn change_contact_in_turn(login: Login, action: Action, other: Name) -> Text {
 }
 
 fn change_contact(player: Name, action: Action, other: Name) -> Text {
-  // The reply is `ok` only if this very change was saved.
   claim if result == "ok" { saved.change_contact(player, action, other) returned _ }
 
   // Unless the change was refused, the hub is brought up to date afterward, even if the store
@@ -170,16 +196,14 @@ fn change_contact(player: Name, action: Action, other: Name) -> Text {
 fn refresh_contacts(player: Name) -> Frozen<Contacts> {
   claim hub.Hub.set_contacts called
   claim before hub.Hub.set_contacts(_, _, name, given) {
-    name == player
-      and last saved.contacts_of(player) returned found
-      and identical(found, given.value)
+    name == player and is_as_saved(player, given.value)
   }
 
-  // Nothing waits between this read and the hub's change, so the hub never gets older contacts
-  // after newer ones. The same goes for signing in.
-  contacts = Frozen.of(saved.contacts_of(player))
-  shared_state.change(Live, (live, tx) => live.set_contacts(edit tx, player, contacts))
-  contacts
+  without_waiting(() => {
+    contacts = Frozen.of(saved.contacts_of(player))
+    shared_state.change(Live, (live, tx) => live.set_contacts(edit tx, player, contacts))
+    contacts
+  })
 }
 
 // The listener calls this whenever a connection ends, unless handle_connection returned normally.

@@ -75,6 +75,21 @@ test "a line that isn't a request closes the connection" {
   })
 }
 
+test "the first line may be 1 KB, and later ones 32 KB" {
+  with_server(() => {
+    expect send("stranger", hello("ann").pad_end(1025)) == "bye too_long"
+    expect send("ann", hello("ann").pad_end(1024)) == "ok ann"
+    expect send("ann", "ping".pad_end(32_768)) == "ok"
+  })
+}
+
+test "the first line has to begin within 10 seconds" {
+  with_server(() => {
+    expect write_bytes("stranger", "", 9s).bytes().is_empty()
+    expect write_bytes("stranger", "", 2s).bytes() == "bye idle\n"
+  })
+}
+
 test "a player's newest connection replaces the one before" {
   with_server(() => {
     sign_in("ann")
@@ -173,6 +188,19 @@ test "a change of contacts that's refused changes nothing" {
   })
 }
 
+test "a block over the limit is refused, and none is dropped to make room" {
+  with_server(() => {
+    sign_in("ann")
+    names = List.filled_by(1000, i => i.zero_pad(3))
+    blocks = names.map(name => "block {name}\n").join("")
+    replies = write_bytes_until("ann", blocks, 30s, reply => reply.bytes().size >= 3000)
+    expect replies.bytes() == "ok\n".repeat(1000)
+
+    expect send("ann", "block bo") == "error too_many"
+    expect send("ann", "blocks") == "ok {names.join(" ")}"
+  })
+}
+
 test "whatever fails, a confirmed block is kept" {
   with_server(() => {
     sign_in("ann")
@@ -223,6 +251,20 @@ test "two watchers get their own answers about one party" {
     arrive("cy", ["ann", "di"], publish(mode: "duo"))
     expect receive("ann") == "notice cy full"
     expect receive("di") == "notice cy joinable"
+  })
+}
+
+test "each of the default modes has its number of places" {
+  with_server(() => {
+    (mode, places) = each(("solo", 1), ("duo", 2), ("trio", 3), ("squad", 4))
+    party = players[..each(1..=4)]
+    for name in party {
+      arrive(name, ["eve"], publish(party: party.join(","), mode: mode))
+    }
+
+    sign_in("eve")
+    answer = if party.size < places { "joinable" } else { "full" }
+    expect send("eve", "friend ann\n{publish()}") == "ok\nok\nnotice ann {answer}"
   })
 }
 
@@ -406,6 +448,17 @@ test "other requests are slowed to 100 a second, and don't hold up another playe
     wait(1s)
     expect 4_900 <= time_flood("ann", each("ping", "friends"), 3000) <= 5_500
     expect time_flood("bo", "ping", 100) < 500
+  })
+}
+
+test "signing in counts as one of those requests" {
+  with_server(() => {
+    sign_in("ann")
+    _ = write_bytes("ann", "ping\n".repeat(10_000), 0s)
+    wait(1s)
+    since = checkpoint()
+    _ = tasks.map_index(40, i => write_bytes("device-{i}", "{hello("ann")}\n", 5s))
+    expect checkpoint().at - since.at >= 400
   })
 }
 

@@ -98,7 +98,8 @@ spec fn Hub.published(self, name: Name) -> Player? {
 // and for anyone who isn't their friend.
 pub spec fn Hub.true_answer(self, watcher: Name, friend: Name) -> Answer? {
   player = try @published(watcher)
-  if player.contacts.has_friend(friend) { @directory.true_answer(player, friend) } else { none }
+  if player.contacts.relations.get(friend) != some(:friend) { return none }
+  @directory.true_answer(player, friend)
 }
 
 pub spec fn Hub.is_stale(self, watcher: Name, friend: Name) -> Bool {

@@ -32,9 +32,7 @@ pub fn Board.catch_up(edit self, news: [(Name, Answer?)]) -> List<(Name, Answer)
   claim if is_in_name_order(news) { @has_caught_up(old self, news, result) }
 
   var notices = List<(Name, Answer)>()
-  for done, (name, latest) in news {
-    invariant if is_in_name_order(news) { @has_caught_up(old self, news[..done], notices) }
-
+  for (name, latest) in news {
     if @update(name, latest) is some(answer) { notices.push((name, answer)) }
   }
 

@@ -28,8 +28,6 @@ pub proof fn outsiders_dont_matter(
   require not after.takes_part(changed, watcher, friend)
   claim before.true_answer(watcher, friend) == after.true_answer(watcher, friend)
 
-  unfold before.true_answer(watcher, friend)
-  unfold after.true_answer(watcher, friend)
   if friend != changed
       and before.listed(friend) is some(host)
       and host.contacts.relations.get(watcher.name) == some(:friend) {
@@ -43,7 +41,6 @@ pub proof fn only_listings_matter(a: Directory, b: Directory, watcher: Player, f
   claim a.true_answer(watcher, friend) == b.true_answer(watcher, friend)
 
   unfold a.true_answer(watcher, friend)
-  unfold b.true_answer(watcher, friend)
   prove identical(a.members(watcher), b.members(watcher))
   if a.listed(friend) is some(host) { prove identical(a.members(host), b.members(host)) }
 }
@@ -78,8 +75,6 @@ pub proof fn blockers_dont_matter(
   require if b.listed(player) is some(blocker) { blocker.contacts.has_blocked(watcher.name) }
   claim a.true_answer(watcher, friend) == b.true_answer(watcher, friend)
 
-  unfold a.true_answer(watcher, friend)
-  unfold b.true_answer(watcher, friend)
   if friend != player and a.listed(friend) is some(host) {
     if watcher.presence.party.has(player) or host.presence.party.has(player) {
       blocker_spoils_the_join(a, player, watcher, host)

@@ -61,7 +61,7 @@ A change of friends or blocks may get `error yourself`, `error blocked_by_you`, 
 `bad_privacy`. NOTES.md has the limits.
 
 ## What's proved
-These are about how an answer is worked out from the broker's records of who is online.
+**Answers.** These are worked out from the broker's records of who is online.
 - If the answer is `joinable`, everyone on both parties' lists has a place and the same version,
   they all own some one map, and none of them has blocked another.
 - For a friend in another party, if both parties' members are all there, the answer is `joinable`
@@ -69,19 +69,46 @@ These are about how an answer is worked out from the broker's records of who is 
   party does, whoever blocked whom and whatever else is wrong. `full`, `version` and `maps` are only
   given when they're true.
 - A player's answer is `offline` unless they're visible and have made the watcher their friend.
-- Recording a player as invisible leaves the records that others' answers come from exactly as
-  recording them as offline does.
-- Once worked out, an answer is picked for sending exactly when it differs from the one before.
-- Of the four changes to friends and blocks, only `unblock` lifts a block.
+- Those records hold the latest presence and contacts that the hub was given for each visible
+  player, and nobody else's. A replaced connection can't publish, or sign the new one out.
 
-The rest is only tested. That includes parsing, keeping those records up to date, noticing which
-answers to work out again, sending them, and that a confirmed block survives a crash. Generated
-histories compare the notices with a separate model, and compare a world where a player is invisible
-with one where she has left. Scripts run the built broker at its limits, and (in slow/) with its
-memory full.
+**Notices.** These are about the list of notices that a connection takes from the hub.
+- No change is missed. The list has a notice for each friend whose answer isn't the one that the
+  connection was last given, and for nobody else, in order of name.
+- The list is the same whether some other player is offline, is invisible or has blocked the
+  watcher, if all else is equal. That goes for the notices about their companions too, whatever
+  they've published.
+
+**Blocks and sign-in.**
+- Saving a change touches only what that player has said about that one other. A saved block is
+  removed by its own player's `unblock` and by no other request, and only `friend` makes a friend.
+- No change to the store turns a block into a friendship, or lifts one along with anything else.
+  The store also checks those two as it runs.
+- A change of contacts gets `ok` only if it was saved. The hub is given exactly the saved contacts
+  at sign-in, and after each change that wasn't refused, even if the store failed.
+- `block` and `unfriend` may use the store's reserve.
+- A connection acts only as the owner of the token that it gave. After a request has waited its
+  turn, it's carried out only if its connection is found not to have been replaced.
+
+The proofs are about calls that return, so they don't rule out a panic, as when memory runs short.
+They take the libraries' word for tables, the store and checking a token.
+
+## What's only tested
+- Parsing a line, and writing a list of notices out as lines.
+- That a connection is woken for its news, and takes it, and that a player goes offline however
+  their connection ends.
+- That no reply gives away a block or an invisible player, and that an invisible player's changes
+  wake nobody else. How long a reply takes isn't checked.
+- That a confirmed block survives a crash, and an `unblock` on a connection that's being replaced.
+- The limits, the pace of requests, and that other users of the machine can't read the saved files.
+
+Generated histories compare the hub's notices, and every line that the whole broker sends, with a
+separate model. Others compare a world where a player is invisible with one where she has left.
+Scripts run the built broker at its limits, and (in slow/) with its memory and its store full.
 
 ## The code
 `joining` decides between two parties, and `directory` finds those parties among the visible
 players. `hub` holds the sessions and marks the answers that a change may affect, and `board` drops
-those that turn out the same. `contacts` and `saved` keep friends and blocks. `talk` runs a
+those that turn out the same. `notices` joins those two, and has the proofs about what a watcher is
+told, whose lemmas are in src/proofs/. `contacts` and `saved` keep friends and blocks. `talk` runs a
 connection, with `protocol` and `publishing` to parse its lines and `pace` to slow a flood.

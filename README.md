@@ -94,9 +94,9 @@ The proofs are about calls that return, so they don't rule out a panic, as when 
 They take the libraries' word for tables, the store and checking a token.
 
 ## What's only tested
-- Parsing a line, and writing a list of notices out as lines.
-- That a connection is woken for its news, and takes it, and that a player goes offline however
-  their connection ends.
+- Parsing a line, carrying out each valid request, and writing a list of notices out as lines.
+- That a connection is woken for its news and keeps its own record of what it has sent, and that a
+  player goes offline however their connection ends.
 - That no reply gives away a block or an invisible player, and that an invisible player's changes
   wake nobody else. How long a reply takes isn't checked.
 - That a confirmed block survives a crash, and an `unblock` on a connection that's being replaced.

@@ -1,7 +1,11 @@
 // Plays generated histories on a Hub, and compares the notices with a model of the spec.
+import shared_state
+import tasks
 import ./board { Board }
-import ./contacts { Relation }
+import ./contacts { Relation, max_friends }
 import ./model { Group, Look, Person, Who, maps_of, places_of }
+import ./players { Privacy, max_party_size }
+import ./talk
 
 type Step =
   | regroup(Group)           // Each of these publishes the group as their party.
@@ -155,4 +159,57 @@ test "a connection that has been replaced can't touch the new one" {
   world.hub.sign_out(edit tx, replaced)
   expect world.notices(:bo).is_empty()
   expect world.notices(:ann).size == 4
+}
+
+// ## What a change costs
+
+fn numbered(i: Int) -> Name {
+  Name.of(i.zero_pad(32)) else panic("digits make a valid name")
+}
+
+fn friends_with(names: [Name]) -> Frozen<Contacts> {
+  Frozen.of(Contacts { relations: Map.of(names, name => (name, Relation.friend)) })
+}
+
+fn alone(name: Name, privacy: Privacy) -> Frozen<Presence> {
+  Frozen.of(Presence { party: [name], places: 4, version: "1", maps: Set(), privacy })
+}
+
+// A change that passes its connection's memory limit is dropped, even if it's a sign-out. So that
+// has to be enough for every friend of a whole party.
+const memory_per_watcher = talk.options.limits.memory / (max_party_size * max_friends)
+
+test "a change needs little memory for each watcher, however far behind they are" {
+  watchers = List.filled_by(100, i => numbered(i))
+  unread = List.filled_by(each(0, 31, 999), i => numbered(1000 + i))
+
+  // Each watcher has yet to take the news of all their other friends.
+  var start = Hub {}, setup = Tx.for_test()
+  for watcher in watchers {
+    login = start.sign_in(edit setup, watcher, friends_with(unread + ["ann"]))
+    start.publish(edit setup, login, alone(watcher, :open))
+  }
+
+  ann = start.sign_in(edit setup, "ann", friends_with(watchers))
+  start.publish(edit setup, ann, alone("ann", :open))
+  for watcher in watchers {
+    _ = start.take_news(Login { name: watcher, id: start.sessions.at(watcher).login_id })
+    for friend in unread { start.mark(edit setup, watcher, friend) }
+  }
+
+  kind = each(0..4)
+  with Live = shared_state.new(start, Hub.visit_tables) {
+    tasks.isolated(limits: tasks.Limits { memory: watchers.size * memory_per_watcher }, () => {
+      shared_state.change(Live, (live, tx) => match kind {
+        0 => live.sign_out(edit tx, ann)
+        1 => live.publish(edit tx, ann, alone("ann", :invisible))
+        2 => live.set_contacts(edit tx, "ann", friends_with([]))
+        else => _ = live.sign_in(edit tx, "ann", friends_with(watchers))
+      })
+    })
+
+    for watcher in watchers {
+      expect shared_state.read(Live, live => live.stale.at(watcher).has("ann"))
+    }
+  }
 }

@@ -10,6 +10,7 @@ import tasks
 import ./contacts { Contacts }
 import ./directory { Directory }
 import ./joining { Answer }
+import ./marks { Marks }
 import ./names { Name, is_in_name_order }
 import ./players { Player, Presence }
 
@@ -31,10 +32,10 @@ pub type Hub {
   sessions: Table<Name, Session> = Table(),
   directory: Directory = Directory(),
 
-  // For each session, the friends to look at again. These are Sets and not queues, and their rows
+  // For each session, the friends to look at again. These aren't queues or tables, and their rows
   // last as long as the session, because a change that adds a row panics when memory is short. If
   // that happened to `sign_out`, friends would go on seeing a player who had left.
-  stale: Table<Name, Set<Name>> = Table(),
+  stale: Table<Name, Marks> = Table(),
   logins: Int = 0,
 }
   // **The directory is up to date.** It has the latest presence and contacts of each player who is
@@ -149,7 +150,7 @@ pub fn Hub.sign_in(edit self, edit tx: Tx, name: Name, contacts: Frozen<Contacts
 
   @logins += 1
   @set_session(edit tx, name, Session { login_id: @logins, contacts })
-  @stale.put(name, Set())
+  @stale.put(name, Marks())
   tx.wake_all(news_for(name))
   Login { name, id: @logins }
 }
@@ -316,9 +317,9 @@ pub fn Hub.take_news(edit self, login: Login) -> List<(Name, Answer?)> {
   claim every other: Name { other == login.name or @marks_changes_since(old self, other) }
 
   if not @is_current(login) { fail Replaced {} }
-  stale = @stale.at(login.name).keys()
+  stale = @stale.at(login.name).to_set().keys()
   if stale.is_empty() { return [] }
-  @stale.put(login.name, Set())
+  @stale.put(login.name, Marks())
   watcher = @player(login.name) else panic("only a player who has published has stale answers")
   stale.sorted().map(name => {
     answer = if watcher.contacts.has_friend(name) {

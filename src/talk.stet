@@ -32,7 +32,9 @@ pub const options: listener.Options = listener.Options {
   shutdown_timeout: 4s,
   files_per_connection: 0,
   memory_per_connection: 512 << 10,  // with full lists of friends, blocks and maps
-  limits: tasks.Limits { cpu: :per_slice(10s), memory: 16 << 20 },
+
+  // One change may mark an answer for every friend of a whole party.
+  limits: tasks.Limits { cpu: :per_slice(10s), memory: 64 << 20 },
 }
 
 // However the connection ends, even in a panic, its player goes offline.

@@ -36,12 +36,16 @@ pub fn with_broker<E>(players: Size, memory: Setting, work: fn() fails E) {
 
 pub unique type Client { socket: net.Conn, connection: listener.Connection }
 
-// Returns none if the broker has no room for another player.
-pub fn try_sign_in(player: Int) -> Client? {
+pub fn connect() -> Client {
   socket = net.connect("127.0.0.1", free_port())
   connection = listener.wrap_outgoing(socket.id(), 60s)
-  var client = Client { socket, connection }
-  client.connection.send("hello token-of-{name_of(player)}\n")
+  Client { socket, connection }
+}
+
+// Returns none if the broker has no room for another player.
+pub fn try_sign_in(player: Int) -> Client? {
+  var client = connect()
+  client.send(["hello token-of-{name_of(player)}"])
   line = client.read()
   if line == "bye busy" { return none }
   if line != "ok {name_of(player)}" { panic("signing in got {line}") }
@@ -49,6 +53,8 @@ pub fn try_sign_in(player: Int) -> Client? {
 }
 
 pub fn sign_in(player: Int) -> Client { try_sign_in(player) else panic("the broker is busy") }
+
+pub fn Client.send(edit self, lines: [Text]) { @connection.send("{lines.join("\n")}\n") }
 
 fn Client.read(edit self) -> Text { @connection.read_line(64 << 10).utf8_lossy() }
 
@@ -59,7 +65,7 @@ pub fn Client.await_line(edit self, wanted: Str) {
 
 // Sends requests and returns their replies. It skips the notices that come before the last reply.
 pub fn Client.replies_to(edit self, lines: [Text]) -> List<Text> {
-  @connection.send("{lines.join("\n")}\n")
+  @send(lines)
   var replies = List<Text>()
   while replies.size < lines.size {
     line = @read()

@@ -495,6 +495,46 @@ test "an unblock that's waiting its turn is dropped when its connection is repla
   })
 }
 
+// A shutdown waits for each connection that's still busy, so a quick one shows that there's none.
+test "whatever a player's old connections were waiting for, they don't pile up" {
+  with_server(() => {
+    sign_in("ann")
+    blocks = List.filled_by(100, i => "block {i.zero_pad(32)}\n").join("")
+    _ = write_bytes_until("ann", blocks, 30s, reply => reply.bytes().size >= 300)
+
+    // These leave them waiting to sign in, for a turn, and for a client that doesn't read.
+    (flood, devices) = each(
+      ("ping\n".repeat(10), 800),
+      ("{publish()}\n".repeat(60), 40),
+      ("blocks\n".repeat(100), 3),
+    )
+    for i in 0..devices {
+      _ = write_bytes("device-{i}", "{hello("ann")}\n{flood}", 0s)
+      _ = tasks.sleep(1ms)
+    }
+
+    wait(2s)
+    since = checkpoint()
+    send_sigterm()
+    expect checkpoint().at - since.at < 1000
+  })
+}
+
+test "connections that have been replaced don't use up their player's turns" {
+  with_server(() => {
+    sign_in("ann")
+    _ = time_flood("ann", publish(), 50)
+    for i in 0..10 {
+      _ = write_bytes("device-{i}", "{hello("ann")}\n{publish()}\n", 0s)
+      _ = tasks.sleep(1ms)
+    }
+
+    expect send("laptop", hello("ann")) == "ok ann"
+    wait(1s)
+    expect time_flood("laptop", publish(), 5) < 200
+  })
+}
+
 // The store may save two changes that overlap in either order. The other players keep it busy.
 test "an unblock on a connection that's being replaced can't undo the new connection's block" {
   with_server(() => {

@@ -43,7 +43,7 @@ broker does today.
   whether or not there's such a player.
 - `friend` is refused for someone you've blocked, and `unblock` doesn't restore the friendship.
 - A replaced connection's waiting requests are dropped. A change of contacts that it had begun to
-  save is finished before any on the new connection.
+  save is finished before any on the new connection. It then has a second to send what's left.
 - A change of contacts that got no reply may or may not have been saved. If it was, it counts at the
   latest once the player repeats it, lists their friends or blocks, or changes another contact.
 - After `unfriend` or `block`, you get no more notices about that player, and no last one.
@@ -55,5 +55,7 @@ broker does today.
 - A client that falls behind gets only the latest answer about each friend.
 - A player may publish, or change a contact after publishing, 50 times at once and then 5 times a
   second. Other requests are allowed 2,500 at once and then 100 a second. Any more are delayed.
+- A player may sign in 20 times at once, and then twice a second. Any more get `bye try_later`,
+  and leave the player's earlier connection alone.
 - When memory is short, a player may be turned away or dropped, and then goes offline.
 - Presence isn't saved. After a restart, clients sign in and publish again.

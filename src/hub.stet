@@ -15,6 +15,7 @@ import ./names { Name, is_in_name_order }
 import ./players { Player, Presence }
 
 const news = tasks.Notify.new()
+const sign_ins = tasks.Notify.new()
 
 pub shared port Live = SharedState<Hub>
 
@@ -80,6 +81,9 @@ pub fn new() -> SharedState<Hub> { shared_state.new(Hub {}, Hub.visit_tables) }
 pub fn Hub.is_current(self, login: Login) -> Bool {
   @sessions.get(login.name) is some(session) and session.login_id == login.id
 }
+
+// This is woken when a login of that player's may have been replaced.
+pub fn sign_ins_of(name: Name) -> tasks.Notify { sign_ins.derive_from_text(name) }
 
 fn Hub.player(self, name: Name) -> Player? { (try @sessions.get(name)).player(name) }
 
@@ -152,6 +156,7 @@ pub fn Hub.sign_in(edit self, edit tx: Tx, name: Name, contacts: Frozen<Contacts
   @set_session(edit tx, name, Session { login_id: @logins, contacts })
   @stale.put(name, Marks())
   tx.wake_all(news_for(name))
+  tx.wake_all(sign_ins_of(name))
   Login { name, id: @logins }
 }
 

@@ -140,6 +140,18 @@ test "a shutdown doesn't wait for an idle client" {
   })
 }
 
+test "a shutdown doesn't wait for a slow disk" {
+  with_server(() => {
+    sign_in("ann")
+    set_disk_fault(:slow(30s))
+    _ = write_bytes("ann", "block bo\n", 100ms)
+    since = checkpoint()
+    send_sigterm()
+    expect checkpoint().at - since.at <= 4000
+    expect receive("ann") == "error try_again\nbye shutdown"
+  })
+}
+
 test "the broker won't start with a name that nobody could block" {
   scenarios.run(main, autostart: false, files: [("tokens", "Ann 0 a-long-secret-token\n")], () => {
     since = checkpoint()
@@ -451,14 +463,20 @@ test "other requests are slowed to 100 a second, and don't hold up another playe
   })
 }
 
-test "signing in counts as one of those requests" {
+test "a player may sign in 20 times at once, and then twice a second" {
   with_server(() => {
-    sign_in("ann")
-    _ = write_bytes("ann", "ping\n".repeat(10_000), 0s)
-    wait(1s)
-    since = checkpoint()
-    _ = tasks.map_index(40, i => write_bytes("device-{i}", "{hello("ann")}\n", 5s))
-    expect checkpoint().at - since.at >= 400
+    heard = tasks.map_index(21, i => send("device-{i}", hello("ann")))
+    expect heard.count(text => text.starts_with("ok ann")) == 20
+    expect heard.count(text => text == "bye try_later") == 1
+
+    // The refusal ends no other connection, and another player has their own count.
+    expect heard.count(text => text == "ok ann") == 1
+    sign_in("bo")
+
+    for i in 0..30 {
+      wait(500ms)
+      expect send("laptop-{i}", hello("ann")) == "ok ann"
+    }
   })
 }
 
@@ -513,6 +531,8 @@ test "whatever a player's old connections were waiting for, they don't pile up" 
       _ = tasks.sleep(1ms)
     }
 
+    wait(1s)
+    _ = write_bytes("laptop", "{hello("ann")}\n", 0s)  // so that the last of them is replaced too
     wait(2s)
     since = checkpoint()
     send_sigterm()
@@ -532,6 +552,34 @@ test "connections that have been replaced don't use up their player's turns" {
     expect send("laptop", hello("ann")) == "ok ann"
     wait(1s)
     expect time_flood("laptop", publish(), 5) < 200
+  })
+}
+
+test "a replaced connection finishes its save, however slow the disk is" {
+  with_server(() => {
+    arrive("ann", ["bo"])
+    arrive("bo", ["ann"])
+    set_disk_fault(:slow(10s))
+    _ = write_bytes("ann", "block bo\n", 100ms)
+    expect send("laptop", "{hello("ann")}\n{publish()}") == "ok ann\nok\nnotice bo joinable"
+    _ = receive("bo")
+
+    wait(40s)
+    expect receive("bo") == "notice ann offline"
+    expect receive("ann") == "ok\nbye replaced"
+  })
+}
+
+test "a connection that's replaced as it waits for an earlier save doesn't wait any longer" {
+  with_server(() => {
+    sign_in("ann")
+    set_disk_fault(:slow(10s))
+    _ = write_bytes("ann", "block bo\n", 100ms)
+    expect send("phone", hello("ann")) == "ok ann"
+    _ = write_bytes("phone", "unblock bo\n", 100ms)
+    expect send("laptop", hello("ann")) == "ok ann"
+    wait(1s)
+    expect receive("phone") == "bye replaced"
   })
 }
 

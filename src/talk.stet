@@ -26,6 +26,9 @@ const hello_timeout = 10s
 // A client that has crashed stays on its friends' lists for this long.
 const silence_timeout = 60s
 
+// A connection that has been replaced has this long to say so.
+const replaced_timeout = 1s
+
 pub const options: listener.Options = listener.Options {
   idle_timeout: hello_timeout,
   request_read_timeout: 30s,
@@ -82,6 +85,7 @@ pub fn handle_connection(
   }
 
   if not config.has_memory_for_growth() { fail listener.EndReason.full }
+  if not pace.may_sign_in(name) { return connection.send("bye try_later\n") }
   connection.idle_timeout = silence_timeout
 
   // A line that can't be understood ends the connection. Otherwise friends would go on seeing a
@@ -97,20 +101,34 @@ pub fn handle_connection(
 }
 
 fn serve_player(edit connection: listener.Connection, name: Name, modes: Modes) {
+  login = sign_in(name)
+  _online = Online { login }
+  tasks.cancel_when(() => converse(edit connection, login, modes), () => wait_until_overdue(login))
+}
+
+// Returns once the connection has been replaced, and has had time to end by itself. It can't do
+// that if its client has stopped reading.
+fn wait_until_overdue(login: Login) {
+  _ = hub.sign_ins_of(login.name).wait_until(forever, () => not is_current(login))
+
+  // A save mustn't be canceled, since the store would then finish it out of turn.
+  _ = slots.run_when_free(turn_of(login.name), () => 1, forever, () => {})
+  _ = tasks.sleep(replaced_timeout)
+}
+
+fn converse(edit connection: listener.Connection, login: Login, modes: Modes) {
   // A request is only carried out if its connection still had the player's name after its wait.
   claim before respond(_, _) {
     last hub.Hub.is_current returned true
       and after pace.wait_for_turn returned _ { hub.Hub.is_current called }
   }
 
-  pace.wait_for_turn(edit connection, pace.other_requests, name)
-  login = sign_in(name)
-  online = Online { login }
+  name = login.name
   connection.send("ok {name}\n")
 
   var shown = Board(), has_published = false
   loop {
-    send_notices(edit connection, online.login, edit shown)
+    send_notices(edit connection, login, edit shown)
     connection.mark_idle()
     line = connection.read_line_or(
       max_line_size,
@@ -119,15 +137,18 @@ fn serve_player(edit connection: listener.Connection, name: Name, modes: Modes) 
     ) else continue
 
     request = protocol.parse_request(name, line, modes)
-    pace.wait_for_turn(edit connection, pace.rate_of(request, has_published), name)
+    limit = pace.rate_of(request, has_published)
+    pace.wait_for_turn(edit connection, limit, name, () => is_current(login))
     check_current(login)
     connection.send("{respond(login, request)}\n")
     if request is :publish(_) { has_published = true }
   }
 }
 
+fn is_current(login: Login) -> Bool { shared_state.read(Live, live => live.is_current(login)) }
+
 fn check_current(login: Login) {
-  if not shared_state.read(Live, live => live.is_current(login)) { fail Replaced {} }
+  if not is_current(login) { fail Replaced {} }
 }
 
 fn send_notices(edit connection: listener.Connection, login: Login, edit shown: Board) {
@@ -165,11 +186,21 @@ fn change_contact_in_turn(login: Login, action: Action, other: Name) -> Text {
     player == login.name and last check_current(login) returned _
   }
 
-  slots.run_when_free("contacts of {login.name}", () => 1, forever, () => {
-    check_current(login)
-    change_contact(login.name, action, other)
-  }) else "error try_again"
+  reply = slots.run_when_free(
+    turn_of(login.name),
+    () => if is_current(login) { 1 } else { none },
+    forever,
+    () => {
+      check_current(login)
+      change_contact(login.name, action, other)
+    },
+  )
+
+  if reply is none { check_current(login) }
+  reply else "error try_again"
 }
+
+fn turn_of(player: Name) -> Text { "contacts of {player}" }
 
 fn change_contact(player: Name, action: Action, other: Name) -> Text {
   claim if result == "ok" { saved.change_contact(player, action, other) returned _ }

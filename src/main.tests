@@ -416,6 +416,13 @@ test "a player can go invisible while the disk is failing" {
   })
 }
 
+test "a slow save doesn't hold back the reply before it" {
+  with_server(() => {
+    set_disk_fault(:slow(10s))
+    expect send("ann", "{hello("ann")}\nfriend bo") == "ok ann"
+  })
+}
+
 // Sends a request many times over, and returns how many milliseconds it takes to get every `ok`.
 fn time_flood(connection: Str, line: Str, count: Size) -> Int {
   since = checkpoint()

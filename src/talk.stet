@@ -137,6 +137,7 @@ fn converse(edit connection: listener.Connection, login: Login, modes: Modes) {
     ) else continue
 
     request = protocol.parse_request(name, line, modes)
+    if request is :change_contact(_, _) { connection.flush() }  // It will wait for the disk.
     limit = pace.rate_of(request, has_published)
     pace.wait_for_turn(edit connection, limit, name, () => is_current(login))
     check_current(login)

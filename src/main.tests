@@ -637,6 +637,27 @@ test "a block whose connection was stopped as it saved counts once it's listed o
   })
 }
 
+test "a block whose connection was stopped as it saved counts without being asked about" {
+  with_server(() => {
+    arrive("cy", ["ann"])
+    simulate(only: [:task_panic], () => {
+      _ = write_bytes("cy", "block ann\n", 0s)
+      _ = send("laptop", hello("cy"))
+    })
+
+    if write_bytes("laptop", "ping\n", 1s).is_closed() {
+      expect send("laptop", hello("cy")) == "ok cy"
+    }
+
+    wait(5s)
+    expect send("laptop", publish()).starts_with("ok")
+    sign_in("ann")
+    heard = send("ann", "friend cy\n{publish()}")
+    answer = if send("laptop", "blocks").ends_with("ok ann") { "offline" } else { "joinable" }
+    expect heard == "ok\nok\nnotice cy {answer}"
+  })
+}
+
 // ## The whole broker against the model
 
 type Move =

@@ -637,11 +637,18 @@ test "a block whose connection was stopped as it saved counts once it's listed o
   })
 }
 
-test "a block whose connection was stopped as it saved counts without being asked about" {
+test "wherever a change of contacts is stopped, the notices agree with what was saved" {
   with_server(() => {
-    arrive("cy", ["ann"])
+    sign_in("cy")
+    (earlier, stopped) = each(
+      ("friend", "block"),
+      ("block", "unblock"),
+      ("friend", "unfriend"),
+      ("unfriend", "friend"),
+    )
+    expect send("cy", "{earlier} ann") == "ok"
     simulate(only: [:task_panic], () => {
-      _ = write_bytes("cy", "block ann\n", 0s)
+      _ = write_bytes("cy", "{stopped} ann\n", 0s)
       _ = send("laptop", hello("cy"))
     })
 
@@ -650,11 +657,39 @@ test "a block whose connection was stopped as it saved counts without being aske
     }
 
     wait(5s)
-    expect send("laptop", publish()).starts_with("ok")
+    expect send("laptop", publish(party: "bo")).starts_with("ok")
+    arrive("bo", ["ann"], publish(party: "cy"))
     sign_in("ann")
-    heard = send("ann", "friend cy\n{publish()}")
-    answer = if send("laptop", "blocks").ends_with("ok ann") { "offline" } else { "joinable" }
-    expect heard == "ok\nok\nnotice cy {answer}"
+    heard = send("ann", "friend bo\nfriend cy\n{publish()}")
+
+    _ = receive("laptop")
+    (bo, cy) = match send("laptop", "friends\nblocks") {
+      "ok ann\nok" => ("joinable", "joinable")
+      "ok\nok ann" => ("unavailable", "offline")
+      else => ("joinable", "offline")
+    }
+
+    expect heard == "ok\nok\nok\nnotice bo {bo}\nnotice cy {cy}"
+  })
+}
+
+test "an unblock whose connection is stopped can't undo the new connection's block" {
+  with_server(() => {
+    for name in ["ann", "cy"] { sign_in(name) }
+    expect send("ann", "block bo") == "ok"
+    (_, _, heard) = simulate(
+      only: [:task_panic],
+      () => tasks.all(
+        () => send("cy", "friend bo"),
+        () => send("ann", "unblock bo"),
+        () => send("laptop", "{hello("ann")}\nblock bo"),
+      ),
+    )
+
+    wait(5s)
+    if heard == "ok ann\nok" {
+      expect send("phone", "{hello("ann")}\nblocks") == "ok ann\nok bo"
+    }
   })
 }
 

@@ -44,8 +44,7 @@ broker does today.
 - `friend` is refused for someone you've blocked, and `unblock` doesn't restore the friendship.
 - A replaced connection's waiting requests are dropped. A change of contacts that it had begun to
   save is finished before any on the new connection. It then has a second to send what's left.
-- A change of contacts that got no reply may or may not have been saved. If it was, it counts at the
-  latest once the player repeats it, lists their friends or blocks, or changes another contact.
+- A change of contacts that got no reply may or may not have been saved. If it was, it counts.
 - After `unfriend` or `block`, you get no more notices about that player, and no last one.
 - A companion who isn't your friend still shows whether they're visible, through your party's
   answers. That needs them to list the same party as you.

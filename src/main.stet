@@ -13,7 +13,11 @@ import ./saved { database }
 import ./talk
 
 // Every change to what's saved goes through the function whose claims say that blocks last.
-claim never uses saved_state.Database.change except [saved.change_contact]
+// The other one here claims to change nothing.
+claim never uses saved_state.Database.change except [
+  saved.change_contact,
+  saved.wait_for_earlier_changes,
+]
 
 // Tells each player which of their friends' parties they can join.
 data Options is cli.Cli {

@@ -112,3 +112,10 @@ pub fn change_contact(player: Name, action: Action, other: Name) {
     }
   })
 }
+
+// Returns once each change that has begun is on disk, or has failed.
+pub fn wait_for_earlier_changes() {
+  database.change(rules.no_caller(), (state, _) => {
+    claim identical(state, old state)
+  })
+}

@@ -172,12 +172,20 @@ fn respond(login: Login, request: Request) -> Text {
     }
     :change_contact(action, other) => change_contact_in_turn(login, action, other)
     :list_contacts(relation) => {
-      // The hub can be behind the store, if an earlier connection was stopped as it saved a change.
+      // The hub can be behind the store, if `follow_stopped_save` was itself stopped.
       var reply = "ok"
       for name in refresh_contacts(login.name).with_relation(relation) { reply.add(" {name}") }
       reply
     }
   }
+}
+
+// If a connection is stopped as it saves, the store finishes without it, and the hub has to follow.
+unique type Saving { player: Name } cleanup follow_stopped_save(player)
+
+fn follow_stopped_save(player: Name) {
+  saved.wait_for_earlier_changes() catch e { Log.line("can't save a change of contacts: {e}") }
+  _ = refresh_contacts(player)
 }
 
 // A connection may be replaced while it saves a change, and the store saves two that overlap in
@@ -193,7 +201,10 @@ fn change_contact_in_turn(login: Login, action: Action, other: Name) -> Text {
     forever,
     () => {
       check_current(login)
-      change_contact(login.name, action, other)
+      saving = Saving { player: login.name }
+      outcome = change_contact(login.name, action, other)
+      saving.cancel_cleanup()
+      outcome
     },
   )
 

@@ -38,6 +38,12 @@ pub fn Contacts.relation_after(self, action: Action, other: Name) -> Relation? {
   // Only `friend` makes a friend.
   claim if succeeds and result == some(:friend) { action is :friend or @has_friend(other) }
 
+  // A player can always take a word back, and can block until they have too many blocks.
+  claim if action is :unfriend | :unblock { succeeds }
+  claim if action is :block and fails {
+    not @has_blocked(other) and @relations.count((_, relation) => relation == :blocked) >= 1000
+  }
+
   match action {
     :friend => {
       // A client that sends its friends again at each sign-in mustn't undo a block by doing so.

@@ -51,6 +51,7 @@ spec fn is_as_saved(player: Name, contacts: Contacts) -> Bool {
 }
 
 fn sign_in(player: Name) -> Login {
+  claim result.name == player
   claim before hub.Hub.sign_in(_, _, name, given) {
     name == player and is_as_saved(player, given.value)
   }
@@ -101,6 +102,9 @@ pub fn handle_connection(
 }
 
 fn serve_player(edit connection: listener.Connection, name: Name, modes: Modes) {
+  claim before sign_in(player) { player == name }
+  claim before converse(_, acting, _) { last sign_in(name) returned given and given == acting }
+
   login = sign_in(name)
   _online = Online { login }
   tasks.cancel_when(() => converse(edit connection, login, modes), () => wait_until_overdue(login))
@@ -118,9 +122,10 @@ fn wait_until_overdue(login: Login) {
 
 fn converse(edit connection: listener.Connection, login: Login, modes: Modes) {
   // A request is only carried out if its connection still had the player's name after its wait.
-  claim before respond(_, _) {
-    last hub.Hub.is_current returned true
-      and after pace.wait_for_turn returned _ { hub.Hub.is_current called }
+  claim before respond(acting, _) {
+    acting == login
+      and last hub.Hub.is_current(_, login) returned true
+      and after pace.wait_for_turn returned _ { hub.Hub.is_current(_, login) called }
   }
 
   name = login.name
@@ -161,6 +166,12 @@ fn respond(login: Login, request: Request) -> Text {
   // A change of contacts only gets `ok` if that very change was saved.
   claim if succeeds and result == "ok" and request is :change_contact(action, other) {
     saved.change_contact(login.name, action, other) returned _
+  }
+
+  // A `publish` only gets a reply once the hub has that very presence.
+  claim if succeeds and request is :publish(_) { hub.Hub.publish returned _ }
+  claim before hub.Hub.publish(_, _, acting, given) {
+    acting == login and request is :publish(asked) and identical(given.value, asked)
   }
 
   match request {

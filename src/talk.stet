@@ -168,6 +168,8 @@ fn respond(login: Login, request: Request) -> Text {
     saved.change_contact(login.name, action, other) returned _
   }
 
+  claim before saved.change_contact(player, _, _) { player == login.name }
+
   // A `publish` only gets a reply once the hub has that very presence.
   claim if succeeds and request is :publish(_) { hub.Hub.publish returned _ }
   claim before hub.Hub.publish(_, _, acting, given) {
@@ -208,7 +210,7 @@ fn change_contact_in_turn(login: Login, action: Action, other: Name) -> Text {
 
   reply = slots.run_when_free(
     turn_of(login.name),
-    () => if is_current(login) { 1 } else { none },
+    () => if is_current(login) { 1 } else { none },  // With none, it stops waiting.
     forever,
     () => {
       check_current(login)

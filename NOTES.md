@@ -14,6 +14,18 @@ broker does today.
 - **How far does "never reveals" go?** No notice sets a block apart from a privacy choice. But
   players who compare notes, or who try different companions, can still guess that there is one,
   since a blocked party can't be shown as joinable.
+- **May a block show who is in a friend's party?** Today it does. If I block a stranger and my
+  friend's party turns `unavailable`, I learn that the stranger is in it. Hiding that would mean
+  showing a blocked party as joinable, though a low limit on new blocks would slow the search.
+- **Does invisibility have to hold against timing?** Today only the notices are the same. A change
+  takes a little longer when an invisible friend has to be told of it, which shows over many tries
+  on a quiet broker. The alternative is to send replies and notices on a fixed beat.
+- **What if saved contacts fill the memory?** From 70% of the limit, every sign-in gets `bye busy`,
+  even one to remove contacts, until the operator raises `STET_MEMORY`. The alternative is to refuse
+  new contacts much sooner, or to keep them only on disk.
+- **May a stalled disk hold up a player's presence?** Today a connection does nothing else while it
+  saves a contact. It gets no notices, and a later `publish` or a disconnect isn't seen until the
+  save ends, or the player signs in again. The alternative is to drop them after a time limit.
 - **Do the two parties need the same mode?** No. Newcomers take up the mode of the party that they
   join, so a mode only says how many places there are.
 - **What is shared content?** The same version for everyone, and at least one map that they all own.

@@ -12,7 +12,8 @@ Build it with `stet build`. Then give each player a line in a file of tokens, an
 
 `--data` is where friends and blocks are saved, and `--modes` gives each mode's number of places.
 The values above are their defaults. The tokens are read at startup, and their `0` isn't used.
-There's no TLS, so put a TLS proxy in front of a broker that's reached over the Internet.
+There's no TLS, so put a TLS proxy in front of a broker that's reached over the Internet. Everyone's
+friends and blocks are also held in memory, and should fit in half of the limit, `STET_MEMORY`.
 
 ## The protocol
 Each request is a line, and gets one line in reply. Notices can come between replies. Here Ann (`>`
@@ -64,10 +65,10 @@ A change of friends or blocks may get `error yourself`, `error blocked_by_you`, 
 **Answers.** These are worked out from the broker's records of who is online.
 - If the answer is `joinable`, everyone on both parties' lists has a place and the same version,
   they all own some one map, and none of them has blocked another.
-- For a friend in another party, if both parties' members are all there, the answer is `joinable`
-  whenever that holds and privacy allows it. Any block among them gives `unavailable`, as a closed
-  party does, whoever blocked whom and whatever else is wrong. `full`, `version` and `maps` are only
-  given when they're true.
+- For a friend who isn't shown as `offline` and is in another party, if both parties' members are
+  all there, the answer is `joinable` whenever that holds and privacy allows it. Any block among
+  them gives `unavailable`, as a closed party does, whoever blocked whom and whatever else is wrong.
+  `full`, `version` and `maps` are only given when they're true.
 - A player's answer is `offline` unless they're visible and have made the watcher their friend.
 - Those records hold the latest presence and contacts that the hub was given for each visible
   player, and nobody else's. A replaced connection can't publish, or sign the new one out.
@@ -86,9 +87,12 @@ A change of friends or blocks may get `error yourself`, `error blocked_by_you`, 
   The store also checks those two as it runs.
 - A change of contacts gets `ok` only if it was saved. The hub is given exactly the saved contacts
   at sign-in, and after each change that wasn't refused, even if the store failed.
-- `block` and `unfriend` may use the store's reserve.
-- A connection acts only as the owner of the token that it gave. After a request has waited its
-  turn, it's carried out only if its connection is found not to have been replaced.
+- The rules for contacts refuse to block another player only once there are 1,000 blocks, and never
+  refuse to unfriend or unblock one. The store can still fail, but `block` and `unfriend` may use
+  its reserve.
+- A connection signs in, publishes and saves only as the owner of the token that it gave. After a
+  request has waited its turn, it's carried out only if its connection is found not to have been
+  replaced. A `publish` gets `ok` only once the hub has that presence.
 
 The proofs are about calls that return, so they don't rule out a panic, as when memory runs short.
 They take the libraries' word for tables, the store and checking a token.
@@ -98,17 +102,22 @@ They take the libraries' word for tables, the store and checking a token.
 - That a connection is woken for its news and keeps its own record of what it has sent, and that a
   player goes offline however their connection ends.
 - That no reply gives away a block or an invisible player, and that an invisible player's changes
-  wake nobody else. How long a reply takes isn't checked.
+  wake nobody else. How long a reply takes can differ (see NOTES.md).
 - That a confirmed block survives a crash, and an `unblock` on a connection that's being replaced.
-- The limits, the pace of requests, and that other users of the machine can't read the saved files.
+- That a change which is saved after its connection was stopped still reaches the hub.
+- That a replaced connection ends promptly, and that a change fits in its connection's memory.
+- The limits, the pace of requests and sign-ins, and that other users of the machine can't read the
+  saved files.
 
 Generated histories compare the hub's notices, and every line that the whole broker sends, with a
 separate model. Others compare a world where a player is invisible with one where she has left.
-Scripts run the built broker at its limits, and (in slow/) with its memory and its store full.
+Scripts run the built broker at its limits, and (in slow/) with its memory and its store full, and
+with 1,000 mutual friends who come and go together.
 
 ## The code
 `joining` decides between two parties, and `directory` finds those parties among the visible
-players. `hub` holds the sessions and marks the answers that a change may affect, and `board` drops
-those that turn out the same. `notices` joins those two, and has the proofs about what a watcher is
-told, whose lemmas are in src/proofs/. `contacts` and `saved` keep friends and blocks. `talk` runs a
-connection, with `protocol` and `publishing` to parse its lines and `pace` to slow a flood.
+players. `hub` holds the sessions, with `marks` for the answers that a change may affect, and
+`board` drops those that turn out the same. `notices` joins the hub to a board, and has the proofs
+about what a watcher is told, whose lemmas are in src/proofs/. `contacts` and `saved` keep friends
+and blocks. `talk` runs a connection, with `protocol` and `publishing` to parse its lines and `pace`
+to slow a flood.

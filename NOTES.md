@@ -1,36 +1,11 @@
 # Notes
 
 ## Open questions
-SPEC.md is a short brief. These are the places where it could be read another way, and what the
-broker does today.
-
-- **What if an invisible player is in a party?** Counting their maps or blocks would show that
-  they're online, and ignoring them could call a party joinable when it isn't. So each member lists
-  the others by name, and a party counts only when all of them are visible and give the same list.
-  While one is invisible or offline, the party is `unavailable`, and so is every party that its
-  visible members look at.
-- **Does a block inside one of the two parties count?** Yes. "No member has blocked another" is
-  read as any two members of the party that the join would make.
-- **How far does "never reveals" go?** No notice sets a block apart from a privacy choice. But
-  players who compare notes, or who try different companions, can still guess that there is one,
-  since a blocked party can't be shown as joinable.
-- **May a block show who is in a friend's party?** Today it does. If I block a stranger and my
-  friend's party turns `unavailable`, I learn that the stranger is in it. Hiding that would mean
-  showing a blocked party as joinable, though a low limit on new blocks would slow the search.
-- **Does invisibility have to hold against timing?** Today only the notices are the same. A change
-  takes a little longer when an invisible friend has to be told of it, which shows over many tries
-  on a quiet broker. The alternative is to send replies and notices on a fixed beat.
-- **What if saved contacts fill the memory?** From 70% of the limit, every sign-in gets `bye busy`,
-  even one to remove contacts, until the operator raises `STET_MEMORY`. The alternative is to refuse
-  new contacts much sooner, or to keep them only on disk.
-- **May a stalled disk hold up a player's presence?** Today a connection does nothing else while it
-  saves a contact. It gets no notices, and a later `publish` or a disconnect isn't seen until the
-  save ends, or the player signs in again. The alternative is to drop them after a time limit.
-- **Do the two parties need the same mode?** No. Newcomers take up the mode of the party that they
-  join, so a mode only says how many places there are.
-- **What is shared content?** The same version for everyone, and at least one map that they all own.
-- **Where do friends, blocks and identities come from?** The broker saves friends and blocks, and
-  the operator gives it a file of tokens.
+- **May a third member work out a block from a `leave` or a `remove`?** Today they can. Ann, Bo and
+  Cy are a party, and Ann blocks Bo and leaves. Bo is skipped, so his list no longer matches Cy's,
+  and Cy gets `party bo,cy squad` and then `notice bo unavailable`. No line names a block, and Bo
+  could have published another list just then, but Cy can guess. The alternative is to change Bo's
+  list too, which would show him that Ann is online.
 
 ## Rules that must always hold
 1. If a party is shown to me as joinable, my whole party fits in it, and we can all play together:
@@ -42,8 +17,43 @@ broker does today.
 5. I get a notice when a friend's answer changes, and at no other time.
 6. Only players whom I've made my friends can see me on their lists.
 7. A block that was confirmed lasts until I lift it, through reconnects and crashes.
+8. No place is given twice. However many ask at once, a join never overfills a party, or brings
+   together players who can't play together or of whom one has blocked another.
+9. A join moves all of us or none of us, and nobody is ever given an answer about a half-moved
+   party.
+10. No reply to `join`, `leave` or `remove`, and no `party` line, tells an invisible player from an
+    offline one, or says who blocked whom.
 
 ## Other rules
+### Parties
+- A party counts only when all of its members are visible and give the same list. While one is
+  invisible or offline, it's `unavailable`, and so is every party that its visible members look at.
+- A block between any two members of the party that a join would make counts, even if they're
+  already companions.
+- Two parties needn't have the same mode. Newcomers take the mode of the friend who was named, and
+  the hosts keep theirs.
+- `join` gets `ok` exactly when the sender's answer for that friend is `joinable`. Their companions
+  aren't asked, whatever their privacy.
+- `leave` and `remove` affect those on the sender's list who are signed in and list the same party,
+  visible or not, apart from any whom the sender has blocked.
+- Blocking a companion doesn't stop them from removing me, since I have to seem offline to them.
+- A player who was removed may join again at once, unless privacy or a block keeps them out.
+- Going offline, going invisible and blocking take nobody off a list.
+- A `party` line names every member, whether or not they're the reader's friend.
+- A client that falls behind gets one `party` line, even if its party is by then back as it was, or
+  it has since published another.
+- `party=*` keeps the party that the player has when the `publish` is carried out, after any wait
+  for its turn. It doesn't keep the mode, so it can replace one that a join gave them.
+
+### How far secrets are kept
+- No notice sets a block apart from a privacy choice. But players who compare notes, or who try
+  different companions, can guess that there is one.
+- If I block a stranger and my friend's party turns `unavailable`, I learn that they're in it.
+- Invisibility covers the lines that are sent, and not their timing. A change takes a little longer
+  when an invisible player has to be told of it.
+- Invisibility counts from the `ok` of its `publish`.
+
+### Limits and the rest
 - A name is 1 to 32 lower-case letters, digits, dots, dashes or underscores. The broker won't start
   if the file of tokens has any other.
 - A player may have 1,000 friends and 1,000 blocks, and 256 maps. A map or a version is 1 to 64
@@ -64,9 +74,14 @@ broker does today.
 - The notices that a request causes for its sender follow its reply. Those sent together are in
   order of name.
 - A client that falls behind gets only the latest answer about each friend.
-- A player may publish, or change a contact after publishing, 50 times at once and then 5 times a
-  second. Other requests are allowed 2,500 at once and then 100 a second. Any more are delayed.
+- A player may send `publish`, `join`, `leave` or `remove`, or change a contact after publishing, 50
+  times in all at once and then 5 times a second, counting any that are refused. Other requests are
+  allowed 2,500 at once and then 100 a second. Any more are delayed.
 - A player may sign in 20 times at once, and then twice a second. Any more get `bye try_later`,
   and leave the player's earlier connection alone.
 - When memory is short, a player may be turned away or dropped, and then goes offline.
-- Presence isn't saved. After a restart, clients sign in and publish again.
+- Once saved contacts fill 70% of the memory limit, every sign-in gets `bye busy`, even one to remove
+  contacts, until the operator raises `STET_MEMORY`.
+- A connection does nothing else while it saves a contact. It gets no notices or `party` lines, and a
+  later request or a disconnect isn't seen until the save ends, or the player signs in again.
+- Presence and parties aren't saved. After a restart, clients sign in and publish again.

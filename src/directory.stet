@@ -106,7 +106,7 @@ pub fn Directory.answer(self, watcher: Player, name: Name) -> Answer {
   claim if result is :joinable {
     @visible.get(name) is some(host) and every one in host.presence.party {
       @visible.get(one) is some(member)
-        and host.presence.party.size + watcher.presence.party.size <= member.presence.places
+        and host.presence.party.size + watcher.presence.party.size <= member.presence.mode.places
     }
   }
 

@@ -4,7 +4,7 @@ import tasks
 import ./board { Board }
 import ./contacts { Relation, max_friends }
 import ./model { Group, Look, Person, Who, maps_of, places_of }
-import ./players { Privacy, max_party_size }
+import ./players { Mode, Privacy, max_party_size }
 import ./talk
 
 type Step =
@@ -39,7 +39,7 @@ fn contacts_of(person: Person) -> Frozen<Contacts> {
 fn presence_of(person: Person) -> Frozen<Presence> {
   Frozen.of(Presence {
     party: person.party.map(who => who.player_name()).sorted(),
-    places: places_of(person.look),
+    mode: Mode { name: model.mode_of(person.look), places: places_of(person.look) },
     version: if person.look is :old_version { "1" } else { "2" },
     maps: Set.of(maps_of(person.look)),
     privacy: if person.look is :privacy(choice) { choice } else { :open },
@@ -172,7 +172,8 @@ fn friends_with(names: [Name]) -> Frozen<Contacts> {
 }
 
 fn alone(name: Name, privacy: Privacy) -> Frozen<Presence> {
-  Frozen.of(Presence { party: [name], places: 4, version: "1", maps: Set(), privacy })
+  mode = Mode { name: "squad", places: 4 }
+  Frozen.of(Presence { party: [name], mode, version: "1", maps: Set(), privacy })
 }
 
 // A change that passes its connection's memory limit is dropped, even if it's a sign-out. So that

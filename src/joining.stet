@@ -57,7 +57,7 @@ spec fn privacy_allows(newcomers: [Player], hosts: [Player]) -> Bool {
 }
 
 spec fn has_room(newcomers: [Player], hosts: [Player]) -> Bool {
-  every host in hosts { hosts.size + newcomers.size <= host.presence.places }
+  every host in hosts { hosts.size + newcomers.size <= host.presence.mode.places }
 }
 
 spec fn has_one_version(members: [Player]) -> Bool {
@@ -111,7 +111,7 @@ pub fn admission(newcomers: [Player], hosts: [Player]) -> Answer {
   // Blocks and privacy have to be tested together. If another reason came between them, a watcher
   // could tell them apart by bringing that reason about, as by publishing an old version.
   if has_block(members) or not hosts.all(host => welcomes(host, newcomers)) { return :unavailable }
-  if hosts.any(host => members.size > host.presence.places) { return :full }
+  if hosts.any(host => members.size > host.presence.mode.places) { return :full }
   if not share_a_version(members) { return :version }
   if not share_a_map(members) { return :maps }
   :joinable

@@ -710,11 +710,7 @@ type Game { people: Map<Who, Person>, told: Told = Map() }
 fn publish_line(person: Person) -> Text {
   publish(
     party: person.party.map(who => "{who.name}").join(","),
-    mode: match person.look {
-      :duo => "duo"
-      :trio => "trio"
-      else => "squad"
-    },
+    mode: model.mode_of(person.look),
     version: if person.look is :old_version { "1" } else { "2" },
     maps: model.maps_of(person.look).join(","),
     privacy: if person.look is :privacy(choice) { choice.name } else { "open" },

@@ -27,6 +27,12 @@ pub table places_of(look: Look) -> Int {
   else  => 4
 }
 
+pub table mode_of(look: Look) -> Str {
+  :duo  => "duo"
+  :trio => "trio"
+  else  => "squad"
+}
+
 pub fn maps_of(look: Look) -> List<Text> {
   match look {
     :other_map => ["port"]

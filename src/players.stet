@@ -13,10 +13,13 @@ pub type Privacy =
 
 pub type Places = Int where 1 <= it <= max_party_size
 
+// One of the game's modes, with the size of the largest party that it allows.
+pub data Mode { name: Text, places: Places }
+
 // What a client publishes.
 pub data Presence {
   party: List<Name>,  // This includes the player. It's sorted, so that members' lists can be equal.
-  places: Places,     // The largest party that the player's mode allows.
+  mode: Mode,
   version: Text,
   maps: Set<Text>,
   privacy: Privacy,

@@ -1,7 +1,7 @@
 // Parses the fields of a `publish` line.
 import ./modes { Modes }
 import ./names { Name }
-import ./players { Presence, Privacy, max_party_size }
+import ./players { Mode, Presence, Privacy, max_party_size }
 
 const max_label_size = 64
 const max_maps = 256
@@ -25,7 +25,7 @@ pub fn parse(player: Name, words: [Str], modes: Modes) -> Presence {
   if not is_label(values[:version]) { fail BadPresence.bad_version }
   Presence {
     party: parse_party(player, values[:party]) else fail BadPresence.bad_party,
-    places: modes.get(values[:mode]) else fail BadPresence.bad_mode,
+    mode: parse_mode(values[:mode], modes) else fail BadPresence.bad_mode,
     version: values[:version],
     maps: parse_maps(values[:maps]) else fail BadPresence.bad_maps,
     privacy: Privacy.from_name(values[:privacy]) else fail BadPresence.bad_privacy,
@@ -48,6 +48,8 @@ fn parse_party(player: Name, list: Str) -> List<Name>? {
 
   party.sorted()
 }
+
+fn parse_mode(name: Str, modes: Modes) -> Mode? { Mode { name, places: try modes.get(name) } }
 
 fn parse_maps(list: Str) -> Set<Text>? {
   var maps = Set<Text>()

@@ -10,7 +10,7 @@ test "the fields can come in any order" {
   line = each(good, "privacy=friends maps=port,dust,port version=1.4 mode=duo party=ann,bo,cy,ann")
   expect parse_line(line) == Presence {
     party: ["ann", "bo", "cy"],
-    places: 2,
+    mode: Mode { name: "duo", places: 2 },
     version: "1.4",
     maps: Set.of(["dust", "port"]),
     privacy: :friends,

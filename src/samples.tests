@@ -1,7 +1,7 @@
 // Players for tests. Each starts out able to join any other, and a test changes what it's about.
 import ./contacts { Contacts, Relation }
 import ./names { Name }
-import ./players { Places, Player, Presence, Privacy }
+import ./players { Mode, Places, Player, Presence, Privacy }
 
 pub fn player(
   name: Name,
@@ -18,9 +18,10 @@ pub fn player(
   for blocked in blocks { relations[blocked] = :blocked }
 
   members: List<Name> = if party.is_empty() { [name] } else { party }
+  mode = Mode { name: "sample", places }
   Player {
     name,
-    presence: Frozen.of(Presence { party: members, places, version, maps: Set.of(maps), privacy }),
+    presence: Frozen.of(Presence { party: members, mode, version, maps: Set.of(maps), privacy }),
     contacts: Frozen.of(Contacts { relations }),
   }
 }

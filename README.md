@@ -39,9 +39,10 @@ solo game:
 | `friends`, `blocks` | Lists yours, as `ok NAME NAME …`. |
 | `ping` | Keeps the connection, which ends after a minute of silence. |
 
-`party` lists your companions, and each of them has to list the same party. `privacy` says who may
-join a party that you're in: `open` (any friend of a member, with their companions), `friends` (only
-if every newcomer is your friend), `closed` or `invisible`.
+`party` lists your companions, and each of them has to list the same party. `party=*` keeps the
+party that you have now, and in a connection's first `publish` it means that you're alone. `privacy`
+says who may join a party that you're in: `open` (any friend of a member, with their companions),
+`friends` (only if every newcomer is your friend), `closed` or `invisible`.
 
 A notice is `notice NAME ANSWER`, with the first of these that applies:
 

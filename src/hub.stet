@@ -12,7 +12,7 @@ import ./directory { Directory }
 import ./joining { Answer }
 import ./marks { Marks }
 import ./names { Name, is_in_name_order }
-import ./players { Player, Presence }
+import ./players { Player, Presence, Publication }
 
 const news = tasks.Notify.new()
 const sign_ins = tasks.Notify.new()
@@ -172,18 +172,32 @@ pub fn Hub.sign_out(edit self, edit tx: Tx, login: Login) {
   @stale.remove(login.name)
 }
 
-pub fn Hub.publish(edit self, edit tx: Tx, login: Login, presence: Frozen<Presence>) {
+pub fn Hub.publish(edit self, edit tx: Tx, login: Login, asked: Publication) {
   claim succeeds == (old self).is_current(login)
   claim if fails { identical(self, old self) }
   claim if succeeds {
     (old @sessions).get(login.name) is some(was)
-      and identical(@sessions.get(login.name), some(Session { ..was, presence }))
+      and @sessions.get(login.name) is some(now)
+      and now.presence is some(presence)
+      and identical(now, Session { ..was, presence })
+      and if asked.keeps_party and was.presence is some(earlier) {
+        identical(presence.value, Presence { ..asked.presence.value, party: earlier.party })
+      } else {
+        identical(presence, asked.presence)
+      }
   }
 
   claim @has_same_sessions(old self, but: login.name)
 
   if not @is_current(login) { fail Replaced {} }
-  @set_session(edit tx, login.name, Session { ..@sessions.at(login.name), presence })
+  session = @sessions.at(login.name)
+  presence = if asked.keeps_party and session.presence is some(earlier) {
+    Frozen.of(Presence { ..asked.presence.value, party: earlier.party })
+  } else {
+    asked.presence
+  }
+
+  @set_session(edit tx, login.name, Session { ..session, presence })
 }
 
 // This takes no Login, since a connection may be replaced while it saves a block, and the block

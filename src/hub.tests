@@ -36,20 +36,22 @@ fn contacts_of(person: Person) -> Frozen<Contacts> {
   Frozen.of(Contacts { relations: Map.of_pairs(pairs) })
 }
 
-fn presence_of(person: Person) -> Frozen<Presence> {
-  Frozen.of(Presence {
+fn publication_of(person: Person) -> Publication {
+  presence = Presence {
     party: person.party.map(who => who.player_name()).sorted(),
     mode: Mode { name: model.mode_of(person.look), places: places_of(person.look) },
     version: if person.look is :old_version { "1" } else { "2" },
     maps: Set.of(maps_of(person.look)),
     privacy: if person.look is :privacy(choice) { choice } else { :open },
-  })
+  }
+
+  Publication { presence: Frozen.of(presence) }
 }
 
 fn World.publish(edit self, who: Who) {
   var tx = Tx.for_test()
   if @people[who].is_online {
-    @hub.publish(edit tx, @logins[who], presence_of(@people[who]))
+    @hub.publish(edit tx, @logins[who], publication_of(@people[who]))
   }
 }
 
@@ -154,7 +156,7 @@ test "a connection that has been replaced can't touch the new one" {
   world.play(:reconnect(:ann))
   _ = world.notices(:bo)
 
-  expect world.hub.publish(edit tx, replaced, presence_of(world.people[:bo])) fails Replaced {}
+  expect world.hub.publish(edit tx, replaced, publication_of(world.people[:bo])) fails Replaced {}
   expect world.hub.take_news(replaced) fails Replaced {}
   world.hub.sign_out(edit tx, replaced)
   expect world.notices(:bo).is_empty()
@@ -171,9 +173,10 @@ fn friends_with(names: [Name]) -> Frozen<Contacts> {
   Frozen.of(Contacts { relations: Map.of(names, name => (name, Relation.friend)) })
 }
 
-fn alone(name: Name, privacy: Privacy) -> Frozen<Presence> {
+fn alone(name: Name, privacy: Privacy) -> Publication {
   mode = Mode { name: "squad", places: 4 }
-  Frozen.of(Presence { party: [name], mode, version: "1", maps: Set(), privacy })
+  presence = Presence { party: [name], mode, version: "1", maps: Set(), privacy }
+  Publication { presence: Frozen.of(presence) }
 }
 
 // A change that passes its connection's memory limit is dropped, even if it's a sign-out. So that

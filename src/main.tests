@@ -356,6 +356,27 @@ test "however a player's connection ends, they go offline" {
   })
 }
 
+// ## Parties
+
+test "a star keeps a player's party, and changes the rest of their presence" {
+  with_server(() => {
+    arrive("bo", ["ann"], publish(party: "ann"))
+    arrive("ann", ["bo", "cy"], publish(party: "bo"))
+    arrive("cy", ["ann"])
+    expect receive("ann") == "notice cy joinable"
+    expect send("ann", publish(party: "*", maps: "port")) == "ok\nnotice cy maps"
+  })
+}
+
+test "a star in a connection's first publish leaves the player alone" {
+  with_server(() => {
+    arrive("ann", ["bo"], publish(party: "cy"))
+    arrive("bo", ["ann"], publish(mode: "duo"))
+    expect send("laptop", hello("ann")) == "ok ann"
+    expect send("laptop", publish(party: "*")) == "ok\nnotice bo joinable"
+  })
+}
+
 // ## Races and failures
 
 test "when everyone publishes at once, each is left with the true answers" {

@@ -25,6 +25,10 @@ pub data Presence {
   privacy: Privacy,
 }
 
+// A `publish` request. With `party=*` it keeps the player's party, and its own list, which is just
+// the player, counts only if they have none yet.
+pub data Publication { presence: Frozen<Presence>, keeps_party: Bool = false }
+
 pub data Player { name: Name, presence: Frozen<Presence>, contacts: Frozen<Contacts> }
   where presence.party.has(name)
 

@@ -2,10 +2,14 @@
 import ./contacts { Action, Relation }
 import ./modes { Modes }
 import ./names { Name }
-import ./players { Presence }
+import ./players { Publication }
 import ./publishing
 
-pub type Request = ping | publish(Presence) | change_contact(Action, Name) | list_contacts(Relation)
+pub type Request =
+  | ping
+  | publish(Publication)
+  | change_contact(Action, Name)
+  | list_contacts(Relation)
 
 // Why a line can't be accepted. The client is told the case's name.
 pub type BadLine = bad_command | bad_name

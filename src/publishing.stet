@@ -1,7 +1,7 @@
 // Parses the fields of a `publish` line.
 import ./modes { Modes }
 import ./names { Name }
-import ./players { Mode, Presence, Privacy, max_party_size }
+import ./players { Mode, Presence, Privacy, Publication, max_party_size }
 
 const max_label_size = 64
 const max_maps = 256
@@ -12,7 +12,7 @@ type Field = party | mode | version | maps | privacy
 pub type BadPresence = bad_fields | bad_party | bad_mode | bad_version | bad_maps | bad_privacy
 
 // Each field is required, so that a client can't become visible by leaving one out.
-pub fn parse(player: Name, words: [Str], modes: Modes) -> Presence {
+pub fn parse(player: Name, words: [Str], modes: Modes) -> Publication {
   var values = Map<Field, Text>()
   for word in words {
     (key, value) = word.cut('=')
@@ -23,13 +23,17 @@ pub fn parse(player: Name, words: [Str], modes: Modes) -> Presence {
 
   if values.size < Field.all.size { fail BadPresence.bad_fields }
   if not is_label(values[:version]) { fail BadPresence.bad_version }
-  Presence {
-    party: parse_party(player, values[:party]) else fail BadPresence.bad_party,
+  keeps_party = values[:party] == "*"
+  companions: Str = if keeps_party { "" } else { values[:party] }
+  presence = Presence {
+    party: parse_party(player, companions) else fail BadPresence.bad_party,
     mode: parse_mode(values[:mode], modes) else fail BadPresence.bad_mode,
     version: values[:version],
     maps: parse_maps(values[:maps]) else fail BadPresence.bad_maps,
     privacy: Privacy.from_name(values[:privacy]) else fail BadPresence.bad_privacy,
   }
+
+  Publication { presence: Frozen.of(presence), keeps_party }
 }
 
 fn is_label(text: Str) -> Bool { 1 <= text.size <= max_label_size }

@@ -173,14 +173,13 @@ fn respond(login: Login, request: Request) -> Text {
   // A `publish` only gets a reply once the hub has that very presence.
   claim if succeeds and request is :publish(_) { hub.Hub.publish returned _ }
   claim before hub.Hub.publish(_, _, acting, given) {
-    acting == login and request is :publish(asked) and identical(given.value, asked)
+    acting == login and request is :publish(asked) and identical(given, asked)
   }
 
   match request {
     :ping => "ok"
-    :publish(published) => {
-      presence = Frozen.of(published)
-      shared_state.change(Live, (live, tx) => live.publish(edit tx, login, presence))
+    :publish(publication) => {
+      shared_state.change(Live, (live, tx) => live.publish(edit tx, login, publication))
       "ok"
     }
     :change_contact(action, other) => change_contact_in_turn(login, action, other)

@@ -2,7 +2,7 @@
 
 A game presence broker. Clients publish their party, mode, version, maps and privacy over TCP. For
 each player, it works out which friends' parties have room for them and their companions, and sends
-a notice when an answer changes. It only advises: the game does the joining.
+a notice when an answer changes. One request then joins a whole party to a friend's.
 
 ## Running it
 Build it with `stet build`. Then give each player a line in a file of tokens, and start it:
@@ -16,9 +16,9 @@ There's no TLS, so put a TLS proxy in front of a broker that's reached over the 
 friends and blocks are also held in memory, and should fit in half of the limit, `STET_MEMORY`.
 
 ## The protocol
-Each request is a line, and gets one line in reply. Notices can come between replies. Here Ann (`>`
-is what she sends) watches as Bo signs in, makes her his friend, and publishes a squad and then a
-solo game:
+Each request is a line, and gets one line in reply. Notices and `party` lines can come between
+replies. Here Ann (`>` is what she sends) watches as Bo signs in, makes her his friend, and
+publishes a squad and then a solo game:
 
     > hello ANNS_TOKEN
     ok ann
@@ -34,6 +34,7 @@ solo game:
 |-|-|
 | `hello TOKEN` | Signs in. It has to come first, and it ends that player's earlier connection. |
 | `publish party=… mode=… version=… maps=… privacy=…` | Replaces your presence. All five fields are needed. Until the first one, you seem offline and get no notices. |
+| `join NAME` | Joins your whole party to that friend's, if their answer is `joinable`. You and your companions take their mode. |
 | `friend NAME`, `unfriend NAME` | Starts or stops watching a player, and letting them see you. You see each other once you've both said it. |
 | `block NAME`, `unblock NAME` | Starts or ends a block. A block also unfriends. |
 | `friends`, `blocks` | Lists yours, as `ok NAME NAME …`. |
@@ -55,6 +56,14 @@ A notice is `notice NAME ANSWER`, with the first of these that applies:
 | `version` | You don't all have the same version. |
 | `maps` | There's no map that you all own. |
 | `joinable` | Your whole party could join. |
+
+Each player whose party a `join` changed gets `party NAMES MODE`, as in `party ann,bo,cy squad`. It
+follows the sender's reply, comes before the notices that the change causes, and gives the player's
+party and mode as they are when it's sent.
+
+A refusal changes nothing. It's the first that applies of `error unpublished`, `error invisible` (if
+you are), `error yourself`, and then `error ANSWER`, which is `offline` for anyone whom you haven't
+made your friend.
 
 A change of friends or blocks may get `error yourself`, `error blocked_by_you`, `error too_many` or
 `error try_again`, and only the last may have been saved. Other trouble ends the connection with

@@ -3,7 +3,7 @@
 //
 // A change only marks answers as stale. Each watcher's own connection works them out again when
 // it's ready to send, so a slow client skips to the latest answers, and holds nobody up.
-part proofs/hub
+part parties, proofs/hub
 
 import shared_state { SharedState, Table, Tx, Visitor }
 import tasks
@@ -12,7 +12,7 @@ import ./directory { Directory }
 import ./joining { Answer }
 import ./marks { Marks }
 import ./names { Name, is_in_name_order }
-import ./players { Player, Presence, Publication }
+import ./players { Mode, Player, Presence, Publication }
 
 const news = tasks.Notify.new()
 const sign_ins = tasks.Notify.new()
@@ -23,7 +23,12 @@ pub shared port Live = SharedState<Hub>
 pub type Login { pub readonly name: Name, id: Int }
 
 // A player who hasn't published yet seems to be offline, and gets no notices.
-data Session { login_id: Int, contacts: Frozen<Contacts>, presence: Frozen<Presence>? = none }
+data Session {
+  login_id: Int,
+  contacts: Frozen<Contacts>,
+  presence: Frozen<Presence>? = none,
+  is_party_due: Bool = false,  // The player has been moved, and hasn't been told yet.
+}
 
 fn Session.player(self, name: Name) -> Player? {
   Player { name, presence: try @presence, contacts: @contacts }
@@ -218,8 +223,8 @@ pub fn Hub.set_contacts(edit self, edit tx: Tx, name: Name, contacts: Frozen<Con
   @set_session(edit tx, name, Session { ..session, contacts })
 }
 
-// Every change to a session goes through here. It affects both the party and the friends that the
-// player had, and those that they have now.
+// A player's changes to their own session go through here. Each affects both the party and the
+// friends that they had, and those that they have now.
 fn Hub.set_session(edit self, edit tx: Tx, name: Name, latest: Session?) {
   proved require if latest is some(session) { session.login_id <= @logins }
   claim identical(@sessions.get(name), latest) and @has_same_sessions(old self, but: name)
@@ -255,20 +260,29 @@ fn Hub.mark_dependents(edit self, edit tx: Tx, name: Name) {
   }
 
   player = @player(name) else return
-  affected: List<Name> = if player.is_visible() { player.presence.party } else { [name] }
-  for done, member_name in affected {
+  if player.is_visible() {
+    @mark_party(edit tx, player.presence.party)
+  } else {
+    @mark_friends(edit tx, player)
+  }
+}
+
+// Marks the answers that are seen by, or are about, the players who list just this party.
+fn Hub.mark_party(edit self, edit tx: Tx, party: List<Name>) {
+  claim @only_adds_marks(old self) and @has_marked_party(party)
+
+  for done, name in party {
     invariant @only_adds_marks(old self)
-    invariant every earlier in affected[..done] {
-      if @published(earlier) is some(member) and member.presence.party == player.presence.party {
+    invariant every earlier in party[..done] {
+      if @published(earlier) is some(member) and member.presence.party == party {
         every friend: Name {
           if member.contacts.has_friend(friend) { @has_marked(member, friend) }
         }
       }
     }
 
-    member = @player(member_name) else continue
-    if member.presence.party != player.presence.party { continue }
-    @mark_friends(edit tx, member)
+    member = @player(name) else continue
+    if member.presence.party == party { @mark_friends(edit tx, member) }
   }
 }
 
@@ -313,7 +327,17 @@ pub fn Hub.has_news(self, login: Login) -> Bool {
     if @is_stale(login.name, friend) { result }
   }
 
-  not @is_current(login) or not @stale.at(login.name).is_empty()
+  not @is_current(login)
+    or not @stale.at(login.name).is_empty()
+    or @sessions.at(login.name).is_party_due
+}
+
+// Returns the player's presence, if they've been moved since they last asked.
+pub fn Hub.take_party(edit self, login: Login) -> Frozen<Presence>? {
+  if not @is_current(login) { fail Replaced {} }
+  if not @sessions.at(login.name).is_party_due { return none }
+  @sessions.at_to_edit(login.name).is_party_due = false
+  @sessions.at(login.name).presence
 }
 
 // Returns the latest of each answer that may have changed, or none for someone who is no longer a
@@ -340,13 +364,10 @@ pub fn Hub.take_news(edit self, login: Login) -> List<(Name, Answer?)> {
   if stale.is_empty() { return [] }
   @stale.put(login.name, Marks())
   watcher = @player(login.name) else panic("only a player who has published has stale answers")
-  stale.sorted().map(name => {
-    answer = if watcher.contacts.has_friend(name) {
-      some(@directory.answer(watcher, name))
-    } else {
-      none
-    }
+  stale.sorted().map(name => (name, @answer(watcher, name)))
+}
 
-    (name, answer)
-  })
+// Returns none for someone whom the watcher hasn't made their friend.
+fn Hub.answer(self, watcher: Player, name: Name) -> Answer? {
+  if watcher.contacts.has_friend(name) { @directory.answer(watcher, name) } else { none }
 }

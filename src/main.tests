@@ -358,6 +358,29 @@ test "however a player's connection ends, they go offline" {
 
 // ## Parties
 
+// Ann, Bo, Cy and Di arrive as each other's friends, and read their notices. Those who aren't given
+// a line publish the usual one.
+fn gather(lines: List<(Text, Text)> = []) {
+  chosen = Map.of_pairs(lines)
+  for name in players {
+    arrive(name, players.filter(other => other != name), chosen.get(name) else publish())
+  }
+
+  for name in players { _ = receive(name) }
+}
+
+// Sends a request, and checks all that each player then gets. One who isn't listed gets nothing.
+fn exchange(sender: Str, line: Str, heard: List<(Text, Text)>) {
+  expected = Map.of_pairs(heard)
+  expect send(sender, line) == expected[sender]
+  for name in players {
+    if name != sender { expect receive(name) == (expected.get(name) else "") }
+  }
+}
+
+// Sends a request that gets a reply, and causes no other line.
+fn quietly(sender: Str, line: Str, reply: Str) { exchange(sender, line, [(sender, reply)]) }
+
 test "a star keeps a player's party, and changes the rest of their presence" {
   with_server(() => {
     arrive("bo", ["ann"], publish(party: "ann"))
@@ -377,7 +400,139 @@ test "a star in a connection's first publish leaves the player alone" {
   })
 }
 
+test "a player joins a friend, and takes their mode" {
+  with_server(() => {
+    gather([("ann", publish(mode: "duo"))])
+    exchange("ann", "join bo", [
+      ("ann", "ok\nparty ann,bo squad\nnotice bo together"),
+      ("bo", "party ann,bo squad\nnotice ann together"),
+    ])
+    quietly("ann", "join bo", "error together")
+    quietly("bo", publish(party: "*", maps: "dust,port"), "ok")
+  })
+}
+
+test "a whole party moves" {
+  with_server(() => {
+    gather([
+      ("ann", publish(party: "bo")),
+      ("bo", publish(party: "ann")),
+      ("cy", publish(mode: "trio")),
+    ])
+    exchange("bo", "join cy", [
+      ("ann", "party ann,bo,cy trio\nnotice cy together"),
+      ("bo", "ok\nparty ann,bo,cy trio\nnotice cy together"),
+      ("cy", "party ann,bo,cy trio\nnotice ann together\nnotice bo together"),
+      ("di", "notice ann full\nnotice bo full\nnotice cy full"),
+    ])
+  })
+}
+
+test "each host keeps their mode, and one who has no friends is told too" {
+  with_server(() => {
+    arrive("bo", [], publish(party: "cy", mode: "trio"))
+    arrive("cy", ["ann"], publish(party: "bo"))
+    arrive("ann", ["cy"], publish(mode: "solo"))
+    expect receive("cy") == "notice ann full"
+    exchange("ann", "join cy", [
+      ("ann", "ok\nparty ann,bo,cy squad\nnotice cy together"),
+      ("bo", "party ann,bo,cy trio"),
+      ("cy", "party ann,bo,cy squad\nnotice ann together"),
+    ])
+  })
+}
+
+test "a refusal changes nothing, and keeps the connection" {
+  with_server(() => {
+    gather([
+      ("bo", publish(party: "cy")),
+      ("cy", publish(party: "bo")),
+      ("di", publish(version: "2")),
+    ])
+    expect send("cy", "block ann") == "ok"
+    for name in players { _ = receive(name) }
+
+    quietly("ann", "join bo", "error unavailable")
+    quietly("ann", "join cy", "error offline")
+    quietly("ann", "join zed", "error offline")
+    quietly("ann", "join di", "error version")
+    quietly("ann", "join ann", "error yourself")
+
+    sign_in("eve")
+    quietly("eve", "join eve", "error unpublished")
+    quietly("eve", "join Bo", "bye bad_name")
+  })
+}
+
+test "an invisible player can't join or be joined, and nor can half of a friendship" {
+  with_server(() => {
+    gather([("cy", publish(privacy: "invisible"))])
+    quietly("cy", "join ann\njoin cy", "error invisible\nerror invisible")
+    quietly("ann", "join cy", "error offline")
+
+    exchange("ann", "unfriend bo", [("ann", "ok"), ("bo", "notice ann offline")])
+    quietly("ann", "join bo", "error offline")
+    quietly("bo", "join ann", "error offline")
+  })
+}
+
 // ## Races and failures
+
+// Sends a line, and returns all that arrives until the connection is quiet.
+fn send_and_listen(connection: Str, line: Str) -> Text {
+  "{send(connection, line)}\n{receive(connection)}".trim_end()
+}
+
+test "when two ask for the last place at once, just one gets it" {
+  with_server(() => {
+    gather([("bo", publish(mode: "duo"))])
+    rivals = ["ann", "cy"]
+    heard = simulate(only: [], () => tasks.map(rivals, name => send_and_listen(name, "join bo")))
+
+    won = if heard[0].starts_with("ok") { 0 } else { 1 }
+    pair = [rivals[won], "bo"].sorted()
+    party = "party {pair.join(",")} duo"
+    full = "notice {pair[0]} full\nnotice {pair[1]} full"
+    expect heard[won] == "ok\n{party}\nnotice bo together"
+    expect heard[1 - won] == "error full\n{full}" or heard[1 - won] == "{full}\nerror full"
+    expect receive("bo") == "{party}\nnotice {rivals[won]} together"
+    expect receive("di") == full
+  })
+}
+
+test "when two parties all join each other at once, it happens once, and never halfway" {
+  with_server(() => {
+    gather(
+      players.map(name => (name, publish(party: if name < "cy" { "ann,bo" } else { "cy,di" })))
+    )
+    heard = simulate(only: [], () => tasks.map_index(4, i => {
+      send_and_listen(players[i], "join {players[3 - i]}")
+    }))
+
+    expect heard.count(text => text.starts_with("ok")) == 1
+    expect heard.count(text => text.contains("error together")) == 3
+    for i, text in heard {
+      others = if i < 2 { players[2..] } else { players[..2] }
+      news = text.lines().filter(line => line != "ok" and line != "error together").join("\n")
+      expect news
+        == "party ann,bo,cy,di squad" + others.map(name => "\nnotice {name} together").join("")
+    }
+  })
+}
+
+test "a star that's waiting its turn doesn't undo a join" {
+  with_server(() => {
+    gather()
+    _ = time_flood("bo", publish(), 50)
+    _ = write_bytes("bo", "{publish(party: "*")}\n".repeat(10), 0s)
+    wait(500ms)
+    expect send("ann", "join bo") == "ok\nparty ann,bo squad\nnotice bo together"
+    wait(3s)
+    expect receive("ann") == ""
+    expect receive("bo").lines().filter(line => line != "ok")
+      == ["party ann,bo squad", "notice ann together"]
+  })
+}
 
 test "when everyone publishes at once, each is left with the true answers" {
   with_server(() => {

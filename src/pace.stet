@@ -19,7 +19,7 @@ pub fn may_sign_in(player: Name) -> Bool { rate.spend(sign_ins, player, 1) }
 
 pub fn rate_of(request: Request, has_published: Bool) -> Rate {
   match request {
-    :publish(_) => announcements
+    :publish(_) | :change_party(_) => announcements
     :change_contact(_, _) => if has_published { announcements } else { other_requests }
     :ping | :list_contacts(_) => other_requests
   }

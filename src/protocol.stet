@@ -1,5 +1,6 @@
 // Parses the lines that clients send. README.md describes them.
 import ./contacts { Action, Relation }
+import ./hub { PartyChange }
 import ./modes { Modes }
 import ./names { Name }
 import ./players { Publication }
@@ -8,6 +9,7 @@ import ./publishing
 pub type Request =
   | ping
   | publish(Publication)
+  | change_party(PartyChange)
   | change_contact(Action, Name)
   | list_contacts(Relation)
 
@@ -18,6 +20,8 @@ fn words_of(line: [u8]) -> List<Str> {
   text = line.utf8() else fail BadLine.bad_command
   text.words().list()
 }
+
+fn parse_name(word: Str) -> Name { Name.of(word) else fail BadLine.bad_name }
 
 // Returns the token in a connection's first line.
 pub fn parse_hello(line: [u8]) -> Text {
@@ -30,11 +34,12 @@ pub fn parse_request(player: Name, line: [u8], modes: Modes) -> Request {
   match words {
     ["ping"] => :ping
     ["publish", ..] => :publish(publishing.parse(player, words[1..], modes))
+    ["join", friend] => :change_party(:join(parse_name(friend)))
     ["friends"] => :list_contacts(:friend)
     ["blocks"] => :list_contacts(:blocked)
     [verb, other] => {
       action = Action.from_name(verb) else fail BadLine.bad_command
-      :change_contact(action, Name.of(other) else fail BadLine.bad_name)
+      :change_contact(action, parse_name(other))
     }
     else => fail BadLine.bad_command
   }

@@ -10,7 +10,7 @@ import server/listener
 import server/slots
 import ./board { Board }
 import ./contacts { Action, Contacts, Refusal }
-import ./hub { Live, Login, Replaced }
+import ./hub { Live, Login, PartyRefusal, Replaced }
 import ./modes { Modes }
 import ./names { Name }
 import ./notices
@@ -180,6 +180,16 @@ fn respond(login: Login, request: Request) -> Text {
     :ping => "ok"
     :publish(publication) => {
       shared_state.change(Live, (live, tx) => live.publish(edit tx, login, publication))
+      "ok"
+    }
+    :change_party(change) => {
+      shared_state.change(
+        Live,
+        (live, tx) => live.change_party(edit tx, login, change),
+      ) catch PartyRefusal(reason) {
+        return "error {reason.word()}"
+      }
+
       "ok"
     }
     :change_contact(action, other) => change_contact_in_turn(login, action, other)

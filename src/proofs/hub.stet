@@ -25,6 +25,16 @@ spec fn Hub.has_marked(self, member: Player, friend: Name) -> Bool {
   @is_stale(member.name, friend) and (not is_seen or @is_stale(friend, member.name))
 }
 
+spec fn Hub.has_marked_party(self, party: [Name]) -> Bool {
+  every name: Name {
+    if @published(name) is some(member) and member.presence.party == party {
+      every friend: Name {
+        if member.contacts.has_friend(friend) { @has_marked(member, friend) }
+      }
+    }
+  }
+}
+
 proof fn only_dependents_change(before: Hub, after: Hub, name: Name) {
   require after.has_same_sessions(before, but: name)
   claim every watcher: Name {

@@ -35,6 +35,7 @@ publishes a squad and then a solo game:
 | `hello TOKEN` | Signs in. It has to come first, and it ends that player's earlier connection. |
 | `publish party=… mode=… version=… maps=… privacy=…` | Replaces your presence. All five fields are needed. Until the first one, you seem offline and get no notices. |
 | `join NAME` | Joins your whole party to that friend's, if their answer is `joinable`. You and your companions take their mode. |
+| `leave`, `remove NAME` | Takes you, or any companion, out of your party. It affects those on your list who are signed in and list the same party, visible or not, unless you've blocked them. |
 | `friend NAME`, `unfriend NAME` | Starts or stops watching a player, and letting them see you. You see each other once you've both said it. |
 | `block NAME`, `unblock NAME` | Starts or ends a block. A block also unfriends. |
 | `friends`, `blocks` | Lists yours, as `ok NAME NAME …`. |
@@ -57,13 +58,14 @@ A notice is `notice NAME ANSWER`, with the first of these that applies:
 | `maps` | There's no map that you all own. |
 | `joinable` | Your whole party could join. |
 
-Each player whose party a `join` changed gets `party NAMES MODE`, as in `party ann,bo,cy squad`. It
-follows the sender's reply, comes before the notices that the change causes, and gives the player's
-party and mode as they are when it's sent.
+Each player whose party is changed by a `join`, a `leave` or a `remove` gets `party NAMES MODE`, as
+in `party ann,bo,cy squad`. It follows the sender's reply, comes before the notices that the change
+causes, and gives the player's party and mode as they are when it's sent.
 
-A refusal changes nothing. It's the first that applies of `error unpublished`, `error invisible` (if
-you are), `error yourself`, and then `error ANSWER`, which is `offline` for anyone whom you haven't
-made your friend.
+If one of those three is refused, nothing changes. It gets the first of these that applies:
+`error unpublished`, `error invisible` (if you are), `error yourself`, and then `error not_in_party`
+for `remove`, or `error ANSWER` for `join`. That's `offline` for anyone whom you haven't made your
+friend.
 
 A change of friends or blocks may get `error yourself`, `error blocked_by_you`, `error too_many` or
 `error try_again`, and only the last may have been saved. Other trouble ends the connection with

@@ -400,7 +400,7 @@ test "a star in a connection's first publish leaves the player alone" {
   })
 }
 
-test "a player joins a friend, and takes their mode" {
+test "a player joins a friend, takes their mode, and leaves" {
   with_server(() => {
     gather([("ann", publish(mode: "duo"))])
     exchange("ann", "join bo", [
@@ -409,10 +409,15 @@ test "a player joins a friend, and takes their mode" {
     ])
     quietly("ann", "join bo", "error together")
     quietly("bo", publish(party: "*", maps: "dust,port"), "ok")
+    exchange("ann", "leave", [
+      ("ann", "ok\nparty ann squad\nnotice bo joinable"),
+      ("bo", "party bo squad\nnotice ann joinable"),
+    ])
+    quietly("ann", "leave", "ok")
   })
 }
 
-test "a whole party moves" {
+test "a whole party moves, and any member may remove another" {
   with_server(() => {
     gather([
       ("ann", publish(party: "bo")),
@@ -424,6 +429,12 @@ test "a whole party moves" {
       ("bo", "ok\nparty ann,bo,cy trio\nnotice cy together"),
       ("cy", "party ann,bo,cy trio\nnotice ann together\nnotice bo together"),
       ("di", "notice ann full\nnotice bo full\nnotice cy full"),
+    ])
+    exchange("cy", "remove ann", [
+      ("ann", "party ann trio\nnotice bo joinable\nnotice cy joinable"),
+      ("bo", "party bo,cy trio\nnotice ann joinable"),
+      ("cy", "ok\nparty bo,cy trio\nnotice ann joinable"),
+      ("di", "notice ann joinable\nnotice bo joinable\nnotice cy joinable"),
     ])
   })
 }
@@ -457,9 +468,12 @@ test "a refusal changes nothing, and keeps the connection" {
     quietly("ann", "join zed", "error offline")
     quietly("ann", "join di", "error version")
     quietly("ann", "join ann", "error yourself")
+    quietly("ann", "remove ann", "error yourself")
+    quietly("ann", "remove bo", "error not_in_party")
 
     sign_in("eve")
     quietly("eve", "join eve", "error unpublished")
+    quietly("eve", "leave", "error unpublished")
     quietly("eve", "join Bo", "bye bad_name")
   })
 }
@@ -473,6 +487,79 @@ test "an invisible player can't join or be joined, and nor can half of a friends
     exchange("ann", "unfriend bo", [("ann", "ok"), ("bo", "notice ann offline")])
     quietly("ann", "join bo", "error offline")
     quietly("bo", "join ann", "error offline")
+  })
+}
+
+test "a malformed party request closes the connection" {
+  with_server(() => {
+    arrive("ann", [])
+    line = each("join", "join bo cy", "leave bo", "remove", "remove bo cy", "remove *")
+    expect send("ann", "{line}\nping")
+      == if line == "remove *" { "bye bad_name" } else { "bye bad_command" }
+  })
+}
+
+test "a member who has dropped can be removed, and one who hides looks just the same" {
+  with_server(() => {
+    gather(players[..3].map(name => (name, publish(party: "ann,bo,cy"))))
+    is_hiding = each(false, true)
+    if is_hiding {
+      expect send("cy", publish(party: "*", privacy: "invisible")) == "ok"
+      for line in ["leave", "remove bo", "join di"] { expect send("cy", line) == "error invisible" }
+    } else {
+      close("cy")
+    }
+
+    for name in ["ann", "bo"] {
+      expect receive(name) == "notice cy offline\nnotice di unavailable"
+    }
+
+    expect receive("di") == "notice ann unavailable\nnotice bo unavailable\nnotice cy offline"
+
+    expect send("ann", "remove cy") == "ok\nparty ann,bo squad\nnotice di joinable"
+    expect receive("bo") == "party ann,bo squad\nnotice di joinable"
+    expect receive("di") == "notice ann joinable\nnotice bo joinable"
+    if is_hiding {
+      expect receive("cy") == "party cy squad\nnotice ann joinable\nnotice bo joinable"
+    }
+  })
+}
+
+test "a player who blocks a companion and leaves seems to have disconnected" {
+  with_server(() => {
+    gather([("ann", publish(party: "bo")), ("bo", publish(party: "ann"))])
+    exchange("ann", "block bo", [
+      ("ann", "ok\nnotice cy unavailable\nnotice di unavailable"),
+      ("bo", "notice ann offline\nnotice cy unavailable\nnotice di unavailable"),
+      ("cy", "notice ann unavailable\nnotice bo unavailable"),
+      ("di", "notice ann unavailable\nnotice bo unavailable"),
+    ])
+    exchange("ann", each("leave", "remove bo"), [
+      ("ann", "ok\nparty ann squad\nnotice cy joinable\nnotice di joinable"),
+      ("cy", "notice ann joinable"),
+      ("di", "notice ann joinable"),
+    ])
+    exchange("bo", "remove ann", [
+      ("bo", "ok\nparty bo squad\nnotice cy joinable\nnotice di joinable"),
+      ("cy", "notice bo joinable"),
+      ("di", "notice bo joinable"),
+    ])
+  })
+}
+
+test "a companion who lists another party isn't moved, but hears when it becomes whole" {
+  with_server(() => {
+    gather([
+      ("ann", publish(party: "bo,cy")),
+      ("bo", publish(party: "ann,cy")),
+      ("cy", publish(party: "bo")),
+    ])
+    exchange("ann", "leave", [
+      ("ann", "ok\nparty ann squad\nnotice bo joinable\nnotice cy joinable\nnotice di joinable"),
+      ("bo", "party bo,cy squad\nnotice ann joinable\nnotice cy together\nnotice di joinable"),
+      ("cy", "notice ann joinable\nnotice bo together\nnotice di joinable"),
+      ("di", "notice ann joinable\nnotice bo joinable\nnotice cy joinable"),
+    ])
   })
 }
 
@@ -628,6 +715,15 @@ test "a flood of changes to contacts is slowed in the same way, once the player 
   })
 }
 
+test "party requests share the pace of publishing, even when they're refused" {
+  with_server(() => {
+    sign_in("ann")
+    _ = send("ann", "{each("join bo", "leave", "remove bo")}\n".repeat(50).trim_end())
+    expect 9_500 <= time_flood("ann", publish(), 50) <= 10_500
+    expect 9_500 <= time_flood("ann", "leave", 50) <= 10_500
+  })
+}
+
 test "reconnecting doesn't let a player start a new burst" {
   with_server(() => {
     sign_in("ann")
@@ -680,6 +776,22 @@ test "a watcher who stops reading holds nobody up, and then skips to the latest 
 
     heard = receive("ann").lines().filter(line => line.starts_with("notice ")).join("\n")
     expect heard == "notice bo maps"
+  })
+}
+
+test "a player who stops reading can be moved, and is then told only their latest party" {
+  with_server(() => {
+    gather()
+    blocks = List.filled_by(100, i => "block {i.zero_pad(32)}\n").join("")
+    _ = write_bytes_until("ann", blocks, 30s, reply => reply.bytes().size >= 300)
+    _ = write_bytes("ann", "blocks\n".repeat(100), 0s)
+
+    for (name, line) in [("bo", "join ann"), ("cy", "join ann"), ("cy", "remove bo")] {
+      expect send(name, line).starts_with("ok")
+    }
+
+    heard = receive("ann").lines().filter(line => not line.starts_with("ok ")).join("\n")
+    expect heard == "party ann,cy squad\nnotice cy together"
   })
 }
 

@@ -2,9 +2,9 @@
 // nobody sees it half done, and nothing comes between finding a place and taking it.
 part of hub
 
-pub type PartyChange = join(Name)
+pub type PartyChange = join(Name) | leave | remove(Name)
 
-pub type PartyRefusal = unpublished | invisible | yourself | not_joinable(Answer)
+pub type PartyRefusal = unpublished | invisible | yourself | not_joinable(Answer) | not_in_party
 
 // What the client is told.
 pub fn PartyRefusal.word(self) -> Str {
@@ -13,6 +13,7 @@ pub fn PartyRefusal.word(self) -> Str {
     :invisible => "invisible"
     :yourself => "yourself"
     :not_joinable(answer) => answer.name
+    :not_in_party => "not_in_party"
   }
 }
 
@@ -21,8 +22,10 @@ pub fn Hub.change_party(edit self, edit tx: Tx, login: Login, change: PartyChang
   asker = @player(login.name) else fail PartyRefusal.unpublished
   if not asker.is_visible() { fail PartyRefusal.invisible }
   match change {
-    :join(name) if name == asker.name => fail PartyRefusal.yourself
+    :join(name) | :remove(name) if name == asker.name => fail PartyRefusal.yourself
     :join(friend) => @join(edit tx, asker, friend)
+    :leave => @take_out(edit tx, asker, asker.name)
+    :remove(companion) => @take_out(edit tx, asker, companion)
   }
 }
 
@@ -36,6 +39,18 @@ fn Hub.join(edit self, edit tx: Tx, asker: Player, friend: Name) {
   combined = (ours + theirs).sorted()
   @move(edit tx, ours, from: ours, to: combined, mode: host.presence.mode)
   @move(edit tx, theirs, from: theirs, to: combined)
+}
+
+fn Hub.take_out(edit self, edit tx: Tx, asker: Player, leaver: Name) {
+  party = asker.presence.party
+  if not party.has(leaver) { fail PartyRefusal.not_in_party }
+  rest = party.filter(name => name != leaver)
+  if rest.is_empty() { return }
+
+  // The asker has to go on seeming offline to anyone whom they've blocked.
+  affected = party.filter(name => not asker.contacts.has_blocked(name))
+  @move(edit tx, affected.filter(name => name != leaver), from: party, to: rest)
+  @move(edit tx, affected.filter(name => name == leaver), from: party, to: [leaver])
 }
 
 // Moves those of the members who list the party `from`, and gives them the mode if there is one.

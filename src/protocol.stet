@@ -35,6 +35,8 @@ pub fn parse_request(player: Name, line: [u8], modes: Modes) -> Request {
     ["ping"] => :ping
     ["publish", ..] => :publish(publishing.parse(player, words[1..], modes))
     ["join", friend] => :change_party(:join(parse_name(friend)))
+    ["leave"] => :change_party(:leave)
+    ["remove", companion] => :change_party(:remove(parse_name(companion)))
     ["friends"] => :list_contacts(:friend)
     ["blocks"] => :list_contacts(:blocked)
     [verb, other] => {

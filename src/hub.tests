@@ -3,7 +3,7 @@ import shared_state
 import tasks
 import ./board { Board }
 import ./contacts { Relation, max_friends }
-import ./model { Group, Look, Person, Who, maps_of, places_of }
+import ./model { Group, Look, Person, Who, maps_of }
 import ./players { Mode, Privacy, max_party_size }
 import ./talk
 
@@ -14,6 +14,8 @@ type Step =
   | relate(Who, Who, Relation?)
   | disconnect(Who)
   | reconnect(Who)
+  | join(Who, Who)
+  | remove(Who, Who?)  // With none, they leave.
 
 type Steps = List<Step> where it.size <= 24
 
@@ -23,6 +25,7 @@ type World {
   hub: Hub = Hub {},
   logins: Map<Who, Login> = Map(),
   boards: Map<Who, Board> = Map(),
+  last_replies: Map<Who, Text> = Map(),
 }
 
 fn World.new() -> World {
@@ -39,7 +42,7 @@ fn contacts_of(person: Person) -> Frozen<Contacts> {
 fn publication_of(person: Person) -> Publication {
   presence = Presence {
     party: person.party.map(who => who.player_name()).sorted(),
-    mode: Mode { name: model.mode_of(person.look), places: places_of(person.look) },
+    mode: Mode { name: person.mode.name, places: person.mode.places },
     version: if person.look is :old_version { "1" } else { "2" },
     maps: Set.of(maps_of(person.look)),
     privacy: if person.look is :privacy(choice) { choice } else { :open },
@@ -55,6 +58,16 @@ fn World.publish(edit self, who: Who) {
   }
 }
 
+fn World.ask(edit self, who: Who, change: PartyChange) -> Text {
+  var tx = Tx.for_test(), reply = "ok"
+  @hub.change_party(edit tx, @logins[who], change) catch PartyRefusal(reason) {
+    reply = "error {reason.word()}"
+  }
+
+  @last_replies[who] = reply
+  reply
+}
+
 fn World.play(edit self, step: Step) {
   var tx = Tx.for_test()
   match step {
@@ -64,7 +77,7 @@ fn World.play(edit self, step: Step) {
       @publish(who)
     }
     :change_look(who, look) => {
-      @people[who].look = look
+      @people[who].set_look(look)
       @publish(who)
     }
     :relate(who, other, latest) => {
@@ -79,9 +92,22 @@ fn World.play(edit self, step: Step) {
     }
     :reconnect(who) => {
       @people[who].is_online = true
+      @people[who].was_moved = false
       @logins[who] = @hub.sign_in(edit tx, who.player_name(), contacts_of(@people[who]))
       @boards[who] = Board()
       @publish(who)
+    }
+    :join(who, friend) => if @people[who].is_online {
+      expect @ask(who, :join(friend.player_name())) == model.join(edit @people, who, friend)
+    }
+    :remove(who, companion) => if @people[who].is_online {
+      change: PartyChange = if companion is some(other) {
+        :remove(other.player_name())
+      } else {
+        :leave
+      }
+
+      expect @ask(who, change) == model.remove(edit @people, who, companion)
     }
   }
 }
@@ -90,6 +116,11 @@ fn World.notices(edit self, who: Who) -> List<(Name, Answer)> {
   if not @people[who].is_online { return [] }
   news = @hub.take_news(@logins[who])
   @boards[who].catch_up(news)
+}
+
+fn World.party_line(edit self, who: Who) -> Text? {
+  now = try @hub.take_party(@logins[who])
+  "party {now.party.join(",")} {now.mode.name}"
 }
 
 // ## Tests
@@ -104,7 +135,35 @@ test "each watcher is told exactly the changes in the model's answers" (steps: S
       if not world.people[watcher].is_online or (watcher == slow and index % 4 != 3) { continue }
 
       changes = model.due_notices(world.people, watcher, edit told)
+      expect world.party_line(watcher) == world.people[watcher].due_party()
       expect world.notices(watcher) == changes
+    }
+  }
+}
+
+// Each way that a member of Ann's party can stand out from it, and one step that changes nothing.
+fn oddities(who: Who) -> List<Step> {
+  [
+    :change_look(who, :usual),
+    :change_look(who, :privacy(:invisible)),
+    :disconnect(who),
+    :claim_party(who, []),
+    :claim_party(who, [:ann]),
+    :claim_party(who, [:bo, :cy]),
+    :relate(:ann, who, :blocked),
+    :relate(who, :ann, :blocked),
+  ]
+}
+
+// Generated histories seldom have two of these in one party.
+test "a party request agrees with the model, whatever has become of the companions" {
+  var world = World(), told = Map<(Who, Who), Answer>()
+  request = each(Step.remove(:ann, none), :remove(:ann, :bo), :join(:ann, :di), :join(:di, :ann))
+  for step in [Step.regroup([:ann, :bo, :cy]), each(oddities(:bo)), each(oddities(:cy)), request] {
+    world.play(step)
+    for watcher in Who.all.filter(who => world.people[who].is_online) {
+      expect world.party_line(watcher) == world.people[watcher].due_party()
+      expect world.notices(watcher) == model.due_notices(world.people, watcher, edit told)
     }
   }
 }
@@ -126,6 +185,8 @@ test "nobody can tell an invisible player from an offline one" (before: Steps, a
     for watcher in [Who.bo, :cy, :di, :eve] {
       if not gone.people[watcher].is_online { continue }
       expect hiding.hub.has_news(hiding.logins[watcher]) == gone.hub.has_news(gone.logins[watcher])
+      expect hiding.last_replies.get(watcher) == gone.last_replies.get(watcher)
+      expect hiding.party_line(watcher) == gone.party_line(watcher)
       expect hiding.notices(watcher) == gone.notices(watcher)
     }
   }

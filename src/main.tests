@@ -986,6 +986,9 @@ test "an unblock whose connection is stopped can't undo the new connection's blo
 type Move =
   | regroup(Group)  // Each of these publishes the group as their party.
   | change_look(Who, Look)
+  | keep_party(Who, Look)  // The same, with `party=*`.
+  | join(Who, Who)
+  | remove(Who, Who?)      // With none, they leave.
   | ask(Who, Action, Who)  // A player who is offline signs in just for this.
   | disconnect(Who)
   | reconnect(Who)
@@ -995,10 +998,10 @@ type Moves = List<Move> where it.size <= 12
 
 type Game { people: Map<Who, Person>, told: Told = Map() }
 
-fn publish_line(person: Person) -> Text {
+fn publish_line(person: Person, keeps_party: Bool = false) -> Text {
   publish(
-    party: person.party.map(who => "{who.name}").join(","),
-    mode: model.mode_of(person.look),
+    party: if keeps_party { "*" } else { person.party.map(who => "{who.name}").join(",") },
+    mode: person.mode.name,
     version: if person.look is :old_version { "1" } else { "2" },
     maps: model.maps_of(person.look).join(","),
     privacy: if person.look is :privacy(choice) { choice.name } else { "open" },
@@ -1008,7 +1011,13 @@ fn publish_line(person: Person) -> Text {
 // The lines that a player is due. One who is offline or hasn't published gets none.
 fn Game.due(edit self, who: Who) -> List<Text> {
   if not @people[who].is_online { return [] }
-  model.due_notices(@people, who, edit @told).map(((name, answer)) => "notice {name} {answer.name}")
+  var lines = List<Text>()
+  if @people[who].due_party() is some(line) { lines.push(line) }
+  for (name, answer) in model.due_notices(@people, who, edit @told) {
+    lines.push("notice {name} {answer.name}")
+  }
+
+  lines
 }
 
 fn Game.check_everyone(edit self) {
@@ -1051,6 +1060,7 @@ fn Game.listing(self, who: Who, relation: Relation) -> Text {
 fn Game.disconnect(edit self, who: Who) {
   if @people[who].is_online { close(who.name) }
   @people[who].is_online = false
+  @people[who].was_moved = false
   @told.retain((pair, _) => pair.0 != who)
 }
 
@@ -1061,8 +1071,20 @@ fn Game.play(edit self, move: Move) {
       @publish(who)
     }
     :change_look(who, look) => {
-      @people[who].look = look
+      @people[who].set_look(look)
       @publish(who)
+    }
+    :keep_party(who, look) => if @people[who].is_online {
+      @people[who].set_look(look)
+      @request(who, publish_line(@people[who], keeps_party: true))
+    }
+    :join(who, friend) => if @people[who].is_online {
+      reply = model.join(edit @people, who, friend)
+      @request(who, "join {friend.name}", reply)
+    }
+    :remove(who, companion) => if @people[who].is_online {
+      reply = model.remove(edit @people, who, companion)
+      @request(who, if companion is some(other) { "remove {other.name}" } else { "leave" }, reply)
     }
     :ask(who, action, other) => {
       if not @people[who].is_online { sign_in(who.name) }

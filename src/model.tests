@@ -16,21 +16,26 @@ pub data Person {
   is_online: Bool = true,
   party: Set<Who>,
   look: Look = :usual,
+  mode: GameMode = :squad,
+  was_moved: Bool = false,
   relations: Map<Who, Relation>,
 }
 
 fn Person.is_visible(self) -> Bool { @is_online and @look != :privacy(:invisible) }
 
-pub table places_of(look: Look) -> Int {
-  :duo  => 2
-  :trio => 3
-  else  => 4
+pub table GameMode | places: Int {
+  duo              | 2
+  trio             | 3
+  squad            | 4
 }
 
-pub table mode_of(look: Look) -> Str {
-  :duo  => "duo"
-  :trio => "trio"
-  else  => "squad"
+pub fn Person.set_look(edit self, look: Look) {
+  @look = look
+  @mode = match look {
+    :duo => :duo
+    :trio => :trio
+    else => :squad
+  }
 }
 
 pub fn maps_of(look: Look) -> List<Text> {
@@ -73,7 +78,7 @@ fn expected(people: Map<Who, Person>, watcher: Who, friend: Who) -> Answer {
     }
   }
 
-  if hosts.any(who => places_of(people[who].look) < everyone.size) { return :full }
+  if hosts.any(who => people[who].mode.places < everyone.size) { return :full }
   if 0 < everyone.count(who => people[who].look is :old_version) < everyone.size { return :version }
   for map in ["dust", "port"] {
     if everyone.all(who => maps_of(people[who].look).has(map)) { return :joinable }
@@ -81,6 +86,54 @@ fn expected(people: Map<Who, Person>, watcher: Who, friend: Who) -> Answer {
 
   :maps
 }
+
+// ## Party requests, which each return their reply
+
+pub fn join(edit people: Map<Who, Person>, asker: Who, friend: Who) -> Text {
+  if not people[asker].is_visible() { return "error invisible" }
+  if friend == asker { return "error yourself" }
+  if people[asker].relations.get(friend) != some(:friend) { return "error offline" }
+  answer = expected(people, asker, friend)
+  if answer != :joinable { return "error {answer.name}" }
+
+  before = copy people
+  everyone = before[asker].party.union(before[friend].party)
+  for who in everyone {
+    people[who].party = everyone
+    people[who].was_moved = true
+    if before[asker].party.has(who) { people[who].mode = before[friend].mode }
+  }
+
+  "ok"
+}
+
+// With no companion, this is `leave`.
+pub fn remove(edit people: Map<Who, Person>, asker: Who, companion: Who?) -> Text {
+  sender = copy people[asker]
+  if not sender.is_visible() { return "error invisible" }
+  if companion == asker { return "error yourself" }
+  leaver = companion else asker
+  if not sender.party.has(leaver) { return "error not_in_party" }
+
+  for who in sender.party {
+    edit person = people[who]
+    if not person.is_online or person.party != sender.party { continue }
+    if sender.relations.get(who) == some(:blocked) { continue }
+    person.party.retain(member => (member == leaver) == (who == leaver))
+    if person.party != sender.party { person.was_moved = true }
+  }
+
+  "ok"
+}
+
+// Returns the party line that a player is due, and records that they've had it.
+pub fn Person.due_party(edit self) -> Text? {
+  if not replace(edit @was_moved, false) { return none }
+  members = Who.all.filter(who => @party.has(who)).map(who => "{who.name}")
+  "party {members.join(",")} {@mode.name}"
+}
+
+// ## Histories
 
 // Everyone starts out online, alone, and friends with everyone else.
 pub fn first_people() -> Map<Who, Person> {

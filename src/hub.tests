@@ -241,7 +241,7 @@ fn friends_with(names: [Name]) -> Frozen<Contacts> {
 
 fn alone(name: Name, privacy: Privacy) -> Publication {
   mode = Mode { name: "squad", places: 4 }
-  presence = Presence { party: [name], mode, version: "1", maps: Set(), privacy }
+  presence = Presence { party: [name], mode, version: "1", maps: Set.of(["dust"]), privacy }
   Publication { presence: Frozen.of(presence) }
 }
 
@@ -260,20 +260,29 @@ test "a change needs little memory for each watcher, however far behind they are
     start.publish(edit setup, login, alone(watcher, :open))
   }
 
-  ann = start.sign_in(edit setup, "ann", friends_with(watchers))
+  ann = start.sign_in(edit setup, "ann", friends_with(watchers + ["bo", "cy"]))
   start.publish(edit setup, ann, alone("ann", :open))
+  for who in [Who.bo, :cy] {
+    login = start.sign_in(edit setup, who.player_name(), friends_with(["ann"]))
+    start.publish(edit setup, login, alone(login.name, :open))
+  }
+
+  start.change_party(edit setup, ann, :join("bo"))
   for watcher in watchers {
     _ = start.take_news(Login { name: watcher, id: start.sessions.at(watcher).login_id })
     for friend in unread { start.mark(edit setup, watcher, friend) }
   }
 
-  kind = each(0..4)
+  kind = each(0..7)
   with Live = shared_state.new(start, Hub.visit_tables) {
     tasks.isolated(limits: tasks.Limits { memory: watchers.size * memory_per_watcher }, () => {
       shared_state.change(Live, (live, tx) => match kind {
         0 => live.sign_out(edit tx, ann)
         1 => live.publish(edit tx, ann, alone("ann", :invisible))
         2 => live.set_contacts(edit tx, "ann", friends_with([]))
+        3 => live.change_party(edit tx, ann, :join("cy"))
+        4 => live.change_party(edit tx, ann, :leave)
+        5 => live.change_party(edit tx, ann, :remove("bo"))
         else => _ = live.sign_in(edit tx, "ann", friends_with(watchers))
       })
     })

@@ -3,7 +3,7 @@
 // There are 1,000 players in parties of 8, and one more party of 8, whose members each have all of
 // them as friends, and 1,000 blocks. Every list of maps is as long as it may be.
 import tasks
-import ./support/broker { name_of, sign_in, with_broker }
+import ./support/broker { Client, name_of, sign_in, with_broker }
 
 const party_size = 8
 const fans = 1000
@@ -31,6 +31,12 @@ fn timed<E>(what: Literal, work: fn() fails E) {
   began = Clock.monotonic()
   work()
   Console.print("{what}: {Clock.monotonic() - began}")
+}
+
+// Checks that the first players are each told that they make up a party.
+fn check_party(edit clients: List<Client>, size: Size) {
+  names = List.filled_by(size, i => name_of(i)).join(",")
+  for member in 0..size { clients[member].await_line("party {names} raid") }
 }
 
 fn play() {
@@ -62,6 +68,22 @@ fn play() {
       }
     })
   }
+
+  timed("the largest join, told to 1,000 watchers", () => {
+    clients[0].request(["join {name_of(party_size)}"])
+    check_party(edit clients, 2 * party_size)
+    for fan in 2 * party_size..players {
+      for star in 0..party_size { clients[fan].await_line("notice {name_of(star)} full") }
+    }
+  })
+
+  for edit client in clients { client.request(["ping"]) }
+  timed("removing a member", () => {
+    last = 2 * party_size - 1
+    clients[0].request(["remove {name_of(last)}"])
+    check_party(edit clients, last)
+    clients[last].await_line("party {name_of(last)} raid")
+  })
 }
 
 fn main() { with_broker(players, "2G", () => play()) }

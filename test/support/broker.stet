@@ -63,13 +63,13 @@ pub fn Client.await_line(edit self, wanted: Str) {
   if line != wanted { panic("expected {wanted}, but got {line}") }
 }
 
-// Sends requests and returns their replies. It skips the notices that come before the last reply.
+// Sends requests and returns their replies. It skips other lines that come before the last reply.
 pub fn Client.replies_to(edit self, lines: [Text]) -> List<Text> {
   @send(lines)
   var replies = List<Text>()
   while replies.size < lines.size {
     line = @read()
-    if not line.starts_with("notice ") { replies.push(line) }
+    if not line.starts_with("notice ") and not line.starts_with("party ") { replies.push(line) }
   }
 
   replies

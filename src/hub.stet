@@ -12,7 +12,7 @@ import ./directory { Directory }
 import ./joining { Answer }
 import ./marks { Marks }
 import ./names { Name, is_in_name_order }
-import ./players { Mode, Player, Presence, Publication }
+import ./players { Mode, Player, Presence, Publication, max_party_size }
 
 const news = tasks.Notify.new()
 const sign_ins = tasks.Notify.new()
@@ -78,7 +78,7 @@ fn Hub.visit_tables(edit self, edit visitor: Visitor) {
   @sessions.visit(edit visitor)
   @directory.visit_tables(edit visitor)
   @stale.visit(edit visitor)
-  proof same_sessions_same_answers(old self, self)
+  proof same_players_same_answers(old self, self)
 }
 
 pub fn new() -> SharedState<Hub> { shared_state.new(Hub {}, Hub.visit_tables) }
@@ -114,6 +114,10 @@ pub spec fn Hub.true_answer(self, watcher: Name, friend: Name) -> Answer? {
 
 pub spec fn Hub.is_stale(self, watcher: Name, friend: Name) -> Bool {
   @stale.get(watcher) is some(friends) and friends.has(friend)
+}
+
+spec fn Hub.is_party_due(self, name: Name) -> Bool {
+  @sessions.get(name) is some(session) and session.is_party_due
 }
 
 spec fn Hub.is_still_signed_in(self, was: Hub, name: Name) -> Bool {
@@ -327,6 +331,8 @@ pub fn Hub.has_news(self, login: Login) -> Bool {
     if @is_stale(login.name, friend) { result }
   }
 
+  claim if @is_party_due(login.name) { result }
+
   not @is_current(login)
     or not @stale.at(login.name).is_empty()
     or @sessions.at(login.name).is_party_due
@@ -334,9 +340,19 @@ pub fn Hub.has_news(self, login: Login) -> Bool {
 
 // Returns the player's presence, if they've been moved since they last asked.
 pub fn Hub.take_party(edit self, login: Login) -> Frozen<Presence>? {
+  claim succeeds == (old self).is_current(login)
+  claim if succeeds {
+    (old @sessions).get(login.name) is some(was)
+      and identical(result, if was.is_party_due { was.presence } else { none })
+      and identical(@sessions.get(login.name), some(Session { ..was, is_party_due: false }))
+  }
+
+  claim @has_same_sessions(old self, but: login.name)
+
   if not @is_current(login) { fail Replaced {} }
   if not @sessions.at(login.name).is_party_due { return none }
   @sessions.at_to_edit(login.name).is_party_due = false
+  proof same_players_same_answers(old self, self)
   @sessions.at(login.name).presence
 }
 

@@ -13,6 +13,8 @@ pub fn take_text(login: Login, edit shown: Board) -> Text {
   claim before Board.catch_up(_, given) { last Hub.take_news returned taken and taken == given }
   claim if succeeds { Board.catch_up.calls.size == 1 }
 
+  claim before Hub.take_party(_, asked) { asked == login }
+
   // These are taken together, so that a move's notices can't come before its party line.
   (moved, news) =
     shared_state.change(Live, (live, _) => (live.take_party(login), live.take_news(login)))

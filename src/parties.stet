@@ -18,6 +18,29 @@ pub fn PartyRefusal.word(self) -> Str {
 }
 
 pub fn Hub.change_party(edit self, edit tx: Tx, login: Login, change: PartyChange) {
+  claim if not (old self).is_current(login) {
+    fails Replaced
+  } else if (old self).refusal(login.name, change) is some(reason) {
+    fails PartyRefusal(given) and given == reason
+  } else {
+    succeeds
+  }
+
+  // **All of us or none.**
+  claim if fails {
+    identical(self, old self)
+  } else {
+    @has_carried_out(old self, login.name, change)
+  }
+
+  // **No place is given twice.**
+  claim if succeeds and change is :join(_) { @is_in_sound_party(login.name) }
+
+  // Nobody is moved, or sent a party line, by a player who has blocked them.
+  claim every name: Name {
+    if name != login.name and (old self).hides(login.name, name) { @has_kept(old self, name) }
+  }
+
   if not @is_current(login) { fail Replaced {} }
   asker = @player(login.name) else fail PartyRefusal.unpublished
   if not asker.is_visible() { fail PartyRefusal.invisible }
@@ -30,6 +53,16 @@ pub fn Hub.change_party(edit self, edit tx: Tx, login: Login, change: PartyChang
 }
 
 fn Hub.join(edit self, edit tx: Tx, asker: Player, friend: Name) {
+  proved require identical(@published(asker.name), some(asker)) and asker.is_visible()
+  claim match (old self).true_answer(asker.name, friend) else :offline {
+    :joinable => succeeds
+    other => fails PartyRefusal(given) and given == :not_joinable(other)
+  }
+
+  claim if fails { identical(self, old self) }
+  claim if succeeds { @has_joined(old self, asker, friend) }
+  claim if succeeds { @is_in_sound_party(asker.name) }
+
   answer = @answer(asker, friend) else :offline
   if answer is not :joinable { fail PartyRefusal.not_joinable(answer) }
 
@@ -39,9 +72,12 @@ fn Hub.join(edit self, edit tx: Tx, asker: Player, friend: Name) {
   combined = (ours + theirs).sorted()
   @move(edit tx, ours, from: ours, to: combined, mode: host.presence.mode)
   @move(edit tx, theirs, from: theirs, to: combined)
+  proof joining_makes_a_sound_party(old self, self, asker, friend)
 }
 
 fn Hub.take_out(edit self, edit tx: Tx, asker: Player, leaver: Name) {
+  claim if succeeds { @has_taken_out(old self, asker, leaver) }
+
   party = asker.presence.party
   if not party.has(leaver) { fail PartyRefusal.not_in_party }
   rest = party.filter(name => name != leaver)
@@ -63,9 +99,30 @@ fn Hub.move(
   to: List<Name>,
   mode: Mode? = none,
 ) {
+  proved require every member in members { from.has(member) }
+  claim every name: Name {
+    if members.has(name) and (old self).lists(name, from) {
+      @has_moved(old self, name, to, mode)
+    } else {
+      @has_kept(old self, name)
+    }
+  }
+
   @mark_party(edit tx, from)
   @mark_party(edit tx, to)
-  for name in members { @move_player(edit tx, name, from, to, mode) }
+  for done, member in members {
+    invariant @has_marked_party(from) and @has_marked_party(to)
+    invariant every watcher: Name { @marks_changes_since(old self, watcher) }
+    invariant every name: Name {
+      if members[..done].has(name) and (old self).lists(name, from) {
+        @has_moved(old self, name, to, mode)
+      } else {
+        @has_kept(old self, name)
+      }
+    }
+
+    @move_player(edit tx, member, from, to, mode)
+  }
 }
 
 fn Hub.move_player(
@@ -76,6 +133,16 @@ fn Hub.move_player(
   to: List<Name>,
   mode: Mode?,
 ) {
+  proved require from.has(name)
+  proved require @has_marked_party(from) and @has_marked_party(to)
+  claim @has_marked_party(from) and @has_marked_party(to)
+  claim @has_same_sessions(old self, but: name)
+  claim if (old self).lists(name, from) {
+    @has_moved(old self, name, to, mode)
+  } else {
+    @has_kept(old self, name)
+  }
+
   session = @sessions.get(name) else return
   was = session.presence else return
   if was.party != from { return }
@@ -84,5 +151,112 @@ fn Hub.move_player(
   moved = Session { ..session, presence, is_party_due: true }
   @sessions.put(name, moved)
   @directory.update(name, moved.player(name))
+  proof only_dependents_change(old self, self, name)
   tx.wake_all(news_for(name))
+}
+
+// ## The rules, as the claims word them
+
+spec fn Hub.refusal(self, name: Name, change: PartyChange) -> PartyRefusal? {
+  asker = @published(name) else return :unpublished
+  if asker.presence.privacy is :invisible { return :invisible }
+  match change {
+    :join(other) | :remove(other) if other == name => :yourself
+    :join(friend) => match @true_answer(name, friend) {
+      some(:joinable) => none
+      some(answer) => :not_joinable(answer)
+      none => :not_joinable(:offline)
+    }
+    :leave => none
+    :remove(companion) => if asker.presence.party.has(companion) { none } else { :not_in_party }
+  }
+}
+
+spec fn Hub.lists(self, name: Name, party: [Name]) -> Bool {
+  @sessions.get(name) is some(session)
+    and session.presence is some(presence)
+    and presence.party == party
+}
+
+spec fn Hub.has_kept(self, was: Hub, name: Name) -> Bool {
+  identical(@sessions.get(name), was.sessions.get(name))
+}
+
+// The player has that party, and that mode if there is one, and is due to be told. Nothing else
+// about them has changed.
+spec fn Hub.has_moved(self, was: Hub, name: Name, party: [Name], mode: Mode?) -> Bool {
+  was.sessions.get(name) is some(before)
+    and before.presence is some(earlier)
+    and @sessions.get(name) is some(now)
+    and now.presence is some(presence)
+    and presence.party == party
+    and identical(presence.value, Presence {
+      ..earlier.value,
+      party: presence.party,
+      mode: mode else earlier.mode,
+    })
+    and identical(now, Session { ..before, presence, is_party_due: true })
+}
+
+spec fn Hub.has_joined(self, was: Hub, asker: Player, friend: Name) -> Bool {
+  host = was.published(friend) else return false
+  everyone = asker.presence.party + host.presence.party
+  if everyone.size > max_party_size { return false }
+  combined = everyone.sorted()
+  every name: Name {
+    if asker.presence.party.has(name) {
+      @has_moved(was, name, combined, host.presence.mode)
+    } else if host.presence.party.has(name) {
+      @has_moved(was, name, combined, none)
+    } else {
+      @has_kept(was, name)
+    }
+  }
+}
+
+spec fn Hub.has_taken_out(self, was: Hub, asker: Player, leaver: Name) -> Bool {
+  party = asker.presence.party
+  rest = party.filter(name => name != leaver)
+  every name: Name {
+    is_blocked = asker.contacts.relations.get(name) == some(:blocked)
+    if rest.size == 0 or not party.has(name) or not was.lists(name, party) or is_blocked {
+      @has_kept(was, name)
+    } else if name == leaver {
+      @has_moved(was, name, [leaver], none)
+    } else {
+      @has_moved(was, name, rest, none)
+    }
+  }
+}
+
+spec fn Hub.has_carried_out(self, was: Hub, name: Name, change: PartyChange) -> Bool {
+  asker = was.published(name) else return false
+  match change {
+    :join(friend) => @has_joined(was, asker, friend)
+    :leave => @has_taken_out(was, asker, name)
+    :remove(companion) => @has_taken_out(was, asker, companion)
+  }
+}
+
+// Everyone on this player's list gives that list too, has room for it in their own mode, can play
+// with the others, and has blocked none of them.
+spec fn Hub.is_in_sound_party(self, name: Name) -> Bool {
+  player = @published(name) else return false
+  party = player.presence.party
+  all_fit = every one in party { @fits_in(one, party, player.presence.version) }
+  all_fit and any map: Text { @all_own(party, map) }
+}
+
+spec fn Hub.fits_in(self, name: Name, party: [Name], version: Text) -> Bool {
+  @published(name) is some(member)
+    and member.presence.party == party
+    and party.size <= member.presence.mode.places
+    and member.presence.version == version
+    and every other in party { member.contacts.relations.get(other) != some(:blocked) }
+}
+
+spec fn Hub.all_own(self, party: [Name], map: Text) -> Bool {
+  every one in party {
+    @published(one) is some(member) and member.presence.maps.has(map)
+  }
 }

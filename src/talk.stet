@@ -176,6 +176,16 @@ fn respond(login: Login, request: Request) -> Text {
     acting == login and request is :publish(asked) and identical(given, asked)
   }
 
+  // A party request is one change to the hub, as this player, and only gets `ok` if that succeeds.
+  claim if succeeds and request is :change_party(_) { shared_state.change.calls.size <= 1 }
+  claim if succeeds and result == "ok" and request is :change_party(_) {
+    hub.Hub.change_party returned _
+  }
+
+  claim before hub.Hub.change_party(_, _, acting, given) {
+    acting == login and request is :change_party(asked) and given == asked
+  }
+
   match request {
     :ping => "ok"
     :publish(publication) => {

@@ -68,8 +68,8 @@ proof fn is_unchanged_or_dependent(
   }
 }
 
-proof fn same_sessions_same_answers(a: Hub, b: Hub) {
-  require a.has_same_sessions(b, but: none)
+proof fn same_players_same_answers(a: Hub, b: Hub) {
+  require every name: Name { identical(a.published(name), b.published(name)) }
   claim every watcher: Name {
     every friend: Name {
       a.true_answer(watcher, friend) == b.true_answer(watcher, friend)
@@ -78,6 +78,38 @@ proof fn same_sessions_same_answers(a: Hub, b: Hub) {
     if a.published(watcher) is some(player) {
       directory.only_listings_matter(a.directory, b.directory, player, friend)
     }
+  }
+}
+
+proof fn joining_makes_a_sound_party(before: Hub, after: Hub, asker: Player, friend: Name) {
+  require identical(before.published(asker.name), some(asker)) and asker.is_visible()
+  require before.directory.answer(asker, friend) is :joinable
+  require after.has_joined(before, asker, friend)
+  claim after.is_in_sound_party(asker.name)
+
+  if before.published(friend) is some(host) and after.published(asker.name) is some(joined) {
+    everyone = host.presence.party + asker.presence.party
+    combined = joined.presence.party
+    prove combined == (asker.presence.party + host.presence.party).sorted()
+    prove every one: Name { combined.has(one) == everyone.has(one) }
+    prove combined.size <= host.presence.mode.places
+    prove every one in combined {
+      before.published(one) is some(was)
+        and after.published(one) is some(now)
+        and now.presence.party == combined
+        and combined.size <= now.presence.mode.places
+        and now.presence.version == asker.presence.version
+        and identical(now.presence.maps, was.presence.maps)
+        and identical(now.contacts, was.contacts)
+    }
+
+    prove every one in combined { after.fits_in(one, combined, asker.presence.version) }
+    prove any map: Text { before.all_own(everyone, map) }
+    prove every map: Text {
+      if before.all_own(everyone, map) { after.all_own(combined, map) }
+    }
+
+    prove any map: Text { after.all_own(combined, map) }
   }
 }
 

@@ -124,3 +124,39 @@ pub proof fn hidden_players_dont_matter(a: Hub, b: Hub, player: Name, watcher: N
     }
   }
 }
+
+proof fn is_joined_alike(
+  before: (Hub, Hub),
+  after: (Hub, Hub),
+  asker: Player,
+  friend: Name,
+  name: Name,
+) {
+  require identical(before.0.published(name), before.1.published(name))
+  require identical(before.0.published(friend), before.1.published(friend))
+  require identical(before.0.published(asker.name), some(asker))
+  require before.0.directory.true_answer(asker, friend) is :joinable
+  require after.0.has_joined(before.0, asker, friend)
+    and after.1.has_joined(before.1, asker, friend)
+  claim identical(after.0.published(name), after.1.published(name))
+
+  unfold before.0.directory.true_answer(asker, friend)
+  if before.0.published(friend) is some(host) {
+    if asker.presence.party.has(name) or host.presence.party.has(name) {
+      prove before.0.published(name) is not none
+    }
+  }
+}
+
+proof fn is_taken_out_alike(
+  before: (Hub, Hub),
+  after: (Hub, Hub),
+  asker: Player,
+  leaver: Name,
+  name: Name,
+) {
+  require identical(before.0.published(name), before.1.published(name))
+  require after.0.has_taken_out(before.0, asker, leaver)
+  require after.1.has_taken_out(before.1, asker, leaver)
+  claim identical(after.0.published(name), after.1.published(name))
+}

@@ -40,8 +40,8 @@ pub proof fn only_listings_matter(a: Directory, b: Directory, watcher: Player, f
   require every name: Name { identical(a.listed(name), b.listed(name)) }
   claim a.true_answer(watcher, friend) == b.true_answer(watcher, friend)
 
-  unfold a.true_answer(watcher, friend)
   prove identical(a.members(watcher), b.members(watcher))
+
   if a.listed(friend) is some(host) { prove identical(a.members(host), b.members(host)) }
 }
 

@@ -4,8 +4,9 @@
 - **May a third member work out a block from a `leave` or a `remove`?** Today they can. Ann, Bo and
   Cy are a party, and Ann blocks Bo and leaves. Bo is skipped, so his list no longer matches Cy's,
   and Cy gets `party bo,cy squad` and then `notice bo unavailable`. No line names a block, and Bo
-  could have published another list just then, but Cy can guess. The alternative is to change Bo's
-  list too, which would show him that Ann is online.
+  could have published another list just then, but Cy can guess. Bo gets `notice cy unavailable`,
+  and their party stays so until he removes Ann too. The alternative is to change Bo's list as well,
+  which would show him that Ann is online.
 
 ## Rules that must always hold
 1. If a party is shown to me as joinable, my whole party fits in it, and we can all play together:

@@ -547,6 +547,24 @@ test "a player who blocks a companion and leaves seems to have disconnected" {
   })
 }
 
+// NOTES.md asks whether Cy should be able to guess the block from this.
+test "a blocked companion keeps their list when the others' lists change" {
+  with_server(() => {
+    gather(players[..3].map(name => (name, publish(party: "ann,bo,cy"))))
+    expect send("ann", "block bo") == "ok\nnotice di unavailable"
+    for name in players { _ = receive(name) }
+
+    exchange("ann", "leave", [
+      ("ann", "ok\nparty ann squad\nnotice cy unavailable\nnotice di joinable"),
+      ("bo", "notice cy unavailable"),
+      ("cy", "party bo,cy squad\nnotice ann unavailable\nnotice bo unavailable"),
+      ("di", "notice ann joinable"),
+    ])
+    expect send("bo", "remove ann")
+      == "ok\nparty bo,cy squad\nnotice cy together\nnotice di joinable"
+  })
+}
+
 test "a companion who lists another party isn't moved, but hears when it becomes whole" {
   with_server(() => {
     gather([

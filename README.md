@@ -82,8 +82,23 @@ A change of friends or blocks may get `error yourself`, `error blocked_by_you`, 
   them gives `unavailable`, as a closed party does, whoever blocked whom and whatever else is wrong.
   `full`, `version` and `maps` are only given when they're true.
 - A player's answer is `offline` unless they're visible and have made the watcher their friend.
-- Those records hold the latest presence and contacts that the hub was given for each visible
-  player, and nobody else's. A replaced connection can't publish, or sign the new one out.
+- Those records hold the latest presence and contacts that the hub has for each visible player, and
+  nobody else's. A replaced connection can't publish, change a party, or sign the new one out.
+
+**Parties.** These are about what the hub does with `join`, `leave` and `remove`. Each is a single
+change to it, made as the connection's own player, and gets `ok` only if it was carried out.
+- A request is refused exactly when one of the refusals above applies, for the first such reason,
+  and then nothing changes. So a visible player can join exactly those whose answer is `joinable`.
+- After a join, everyone in both parties lists the combined party, in order of name. It fits each
+  one's mode, they have one version and a map in common, and none of them has blocked another.
+- A request changes just the lists that it's said to above, and the newcomers' modes. Each player
+  whose list it changes becomes due a `party` line, and nobody else does. The hub gives that line
+  the party and mode that the player has when it's taken.
+- Nobody is moved by a player who has blocked them.
+- The outcome is the same for everyone else whether some other player is offline, is invisible or
+  has blocked the sender, if all else is equal. That doesn't cover a block by the sender, which a
+  third member can guess from the notices that follow (see NOTES.md).
+- A `publish` changes nobody else's list, and with `party=*` it keeps any that its player has.
 
 **Notices.** These are about the list of notices that a connection takes from the hub.
 - No change is missed. The list has a notice for each friend whose answer isn't the one that the
@@ -107,14 +122,17 @@ A change of friends or blocks may get `error yourself`, `error blocked_by_you`, 
   replaced. A `publish` gets `ok` only once the hub has that presence.
 
 The proofs are about calls that return, so they don't rule out a panic, as when memory runs short.
-They take the libraries' word for tables, the store and checking a token.
+They take the libraries' word for tables, the store and checking a token, and that changes to the
+hub happen whole and one at a time.
 
 ## What's only tested
-- Parsing a line, carrying out each valid request, and writing a list of notices out as lines.
+- Parsing a line, carrying out each valid request, and writing out refusals, parties and notices as
+  lines, in the right order.
+- What clients get when several ask to join at once.
 - That a connection is woken for its news and keeps its own record of what it has sent, and that a
   player goes offline however their connection ends.
-- That no reply gives away a block or an invisible player, and that an invisible player's changes
-  wake nobody else. How long a reply takes can differ (see NOTES.md).
+- That no other reply gives away a block or an invisible player, and that an invisible player's
+  changes wake nobody else. How long a reply takes can differ (see NOTES.md).
 - That a confirmed block survives a crash, and an `unblock` on a connection that's being replaced.
 - That a change which is saved after its connection was stopped still reaches the hub.
 - That a replaced connection ends promptly, and that a change fits in its connection's memory.
@@ -123,13 +141,13 @@ They take the libraries' word for tables, the store and checking a token.
 
 Generated histories compare the hub's notices, and every line that the whole broker sends, with a
 separate model. Others compare a world where a player is invisible with one where she has left.
-Scripts run the built broker at its limits, and (in slow/) with its memory and its store full, and
-with 1,000 mutual friends who come and go together.
+Scripts run the built broker at its limits, and (in slow/) with its memory and its store full, with
+1,000 mutual friends who come and go together, and with a party of 16 that 14,400 players watch.
 
 ## The code
 `joining` decides between two parties, and `directory` finds those parties among the visible
 players. `hub` holds the sessions, with `marks` for the answers that a change may affect, and
 `board` drops those that turn out the same. `notices` joins the hub to a board, and has the proofs
-about what a watcher is told, whose lemmas are in src/proofs/. `contacts` and `saved` keep friends
-and blocks. `talk` runs a connection, with `protocol` and `publishing` to parse its lines and `pace`
-to slow a flood.
+about what a watcher is told, whose lemmas are in src/proofs/. `parties` is the part of the hub that
+joins and splits parties. `contacts` and `saved` keep friends and blocks. `talk` runs a connection,
+with `protocol` and `publishing` to parse its lines and `pace` to slow a flood.

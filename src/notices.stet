@@ -8,7 +8,7 @@ import ./names { Name, is_in_name_order }
 
 // Returns the lines that are due.
 pub fn take_text(login: Login, edit shown: Board) -> Text {
-  // It takes the same two steps as `take_notices`, which the proofs below are about.
+  // For notices, it takes the same two steps as `take_notices`, which the proofs are about.
   claim before Hub.take_news(_, asked) { asked == login }
   claim before Board.catch_up(_, given) { last Hub.take_news returned taken and taken == given }
   claim if succeeds { Board.catch_up.calls.size == 1 }

@@ -547,24 +547,6 @@ test "a player who blocks a companion and leaves seems to have disconnected" {
   })
 }
 
-// NOTES.md asks whether Cy should be able to guess the block from this.
-test "a blocked companion keeps their list when the others' lists change" {
-  with_server(() => {
-    gather(players[..3].map(name => (name, publish(party: "ann,bo,cy"))))
-    expect send("ann", "block bo") == "ok\nnotice di unavailable"
-    for name in players { _ = receive(name) }
-
-    exchange("ann", "leave", [
-      ("ann", "ok\nparty ann squad\nnotice cy unavailable\nnotice di joinable"),
-      ("bo", "notice cy unavailable"),
-      ("cy", "party bo,cy squad\nnotice ann unavailable\nnotice bo unavailable"),
-      ("di", "notice ann joinable"),
-    ])
-    expect send("bo", "remove ann")
-      == "ok\nparty bo,cy squad\nnotice cy together\nnotice di joinable"
-  })
-}
-
 test "a companion who lists another party isn't moved, but hears when it becomes whole" {
   with_server(() => {
     gather([
@@ -577,6 +559,127 @@ test "a companion who lists another party isn't moved, but hears when it becomes
       ("bo", "party bo,cy squad\nnotice ann joinable\nnotice cy together\nnotice di joinable"),
       ("cy", "notice ann joinable\nnotice bo together\nnotice di joinable"),
       ("di", "notice ann joinable\nnotice bo joinable\nnotice cy joinable"),
+    ])
+  })
+}
+
+// ## Splitting a party that has a block in it
+
+// Everyone arrives, and the first `size` of them make a party. Then the first of each pair blocks
+// the second, and everyone reads their notices.
+fn gather_and_block(blocks: List<(Text, Text)>, size: Size = 3) {
+  members = players.first_items(size)
+  gather(members.map(name => (name, publish(party: members.join(",")))))
+  for (blocker, blocked) in blocks { expect send(blocker, "block {blocked}").lines().has("ok") }
+  for name in players { _ = receive(name) }
+}
+
+const all_joinable = "notice ann joinable\nnotice bo joinable\nnotice cy joinable"
+
+test "a leave looks the same whoever made the block, and the others stay together" {
+  with_server(() => {
+    gather_and_block([each(("ann", "bo"), ("bo", "ann"))])
+    exchange("ann", "leave", [
+      ("ann", "ok\nparty ann squad\nnotice cy unavailable\nnotice di joinable"),
+      ("bo", "party bo,cy squad\nnotice di joinable"),
+      ("cy", "party bo,cy squad\nnotice ann unavailable\nnotice di joinable"),
+      ("di", all_joinable),
+    ])
+    expect send("bo", "join di") == "ok\nparty bo,cy,di squad\nnotice di together"
+  })
+}
+
+test "a player who is removed by his blocker hears what he would if she had dropped" {
+  heard_by_bo = "party bo squad\nnotice cy unavailable\nnotice di joinable"
+  with_server(() => {
+    if each(false, true) {
+      gather_and_block([])
+      close("ann")
+      for name in players[1..] { _ = receive(name) }
+      expect send("cy", "remove bo").starts_with("ok")
+      expect receive("bo") == heard_by_bo
+    } else {
+      gather_and_block([("ann", "bo")])
+      exchange("ann", "remove bo", [
+        ("ann", "ok\nparty ann,cy squad\nnotice di joinable"),
+        ("bo", heard_by_bo),
+        ("cy", "party ann,cy squad\nnotice bo unavailable\nnotice di joinable"),
+        ("di", all_joinable),
+      ])
+    }
+  })
+}
+
+test "removing someone else looks the same whoever made the block" {
+  with_server(() => {
+    gather_and_block([each(("ann", "bo"), ("bo", "ann"))], size: 4)
+    stays = "party ann,bo,cy squad\nnotice di unavailable"
+    exchange("ann", "remove di", [
+      ("ann", "ok\n{stays}"),
+      ("bo", stays),
+      ("cy", stays),
+      (
+        "di",
+        "party di squad\nnotice ann unavailable\nnotice bo unavailable\nnotice cy unavailable",
+      ),
+    ])
+  })
+}
+
+test "a blocked companion is skipped if the third member is offline or invisible" {
+  with_server(() => {
+    gather_and_block([("ann", "bo")])
+    is_hiding = each(false, true)
+    if is_hiding {
+      expect send("cy", publish(party: "*", privacy: "invisible")) == "ok"
+    } else {
+      close("cy")
+    }
+
+    for name in ["ann", "bo", "di"] { expect receive(name) == "notice cy offline" }
+
+    expect send("ann", "leave") == "ok\nparty ann squad\nnotice di joinable"
+    expect receive("bo") == ""
+    expect receive("di") == "notice ann joinable"
+    if is_hiding {
+      expect receive("cy") == "party bo,cy squad\nnotice ann unavailable\nnotice bo unavailable"
+    }
+  })
+}
+
+test "a blocked companion is skipped if the third member has blocked him too" {
+  with_server(() => {
+    gather_and_block([("ann", "bo"), ("cy", "bo")])
+    exchange("ann", "leave", [
+      ("ann", "ok\nparty ann squad\nnotice cy unavailable\nnotice di joinable"),
+      ("cy", "party bo,cy squad\nnotice ann unavailable"),
+      ("di", "notice ann joinable"),
+    ])
+  })
+}
+
+test "a blocked companion is skipped if the third member has blocked the sender" {
+  with_server(() => {
+    gather_and_block([("ann", "bo"), ("cy", "ann")])
+    exchange("ann", "leave", [
+      ("ann", "ok\nparty ann squad\nnotice di joinable"),
+      ("bo", "notice cy unavailable"),
+      ("cy", "party bo,cy squad\nnotice bo unavailable"),
+      ("di", "notice ann joinable"),
+    ])
+    expect send("bo", "remove ann")
+      == "ok\nparty bo,cy squad\nnotice cy together\nnotice di joinable"
+  })
+}
+
+test "two blocked companions are both moved, since each could have removed the sender" {
+  with_server(() => {
+    gather_and_block([("ann", "bo"), ("ann", "cy")])
+    exchange("ann", "leave", [
+      ("ann", "ok\nparty ann squad\nnotice di joinable"),
+      ("bo", "party bo,cy squad\nnotice di joinable"),
+      ("cy", "party bo,cy squad\nnotice di joinable"),
+      ("di", all_joinable),
     ])
   })
 }

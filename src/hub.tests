@@ -229,6 +229,64 @@ test "a connection that has been replaced can't touch the new one" {
   expect world.notices(:ann).size == 4
 }
 
+// ## Splitting a party that has blocks in it
+
+// What may have come over a party, which generated histories seldom make large enough.
+type Trouble = block(Who, Who) | hide(Who) | drop(Who) | stray(Who)
+type Troubles = List<Trouble> where it.size <= 6
+
+// The members make a party and have their troubles, and then everyone reads their notices.
+fn troubled_party(members: [Who], troubles: [Trouble]) -> World {
+  var world = World()
+  for who in members {
+    world.people[who].party = Set.of(members)
+    world.publish(who)
+  }
+
+  for trouble in troubles {
+    world.play(match trouble {
+      :block(who, other) => :relate(who, other, :blocked)
+      :hide(who) => :change_look(who, :privacy(:invisible))
+      :drop(who) => :disconnect(who)
+      :stray(who) => :claim_party(who, [])
+    })
+  }
+
+  for who in Who.all { _ = world.notices(who) }
+  world
+}
+
+fn World.expect_same_news(edit self, edit other: World, watcher: Who) {
+  if not @people[watcher].is_online { return }
+  expect @last_replies.get(watcher) == other.last_replies.get(watcher)
+  expect @party_line(watcher) == other.party_line(watcher)
+  expect @notices(watcher) == other.notices(watcher)
+}
+
+// Each block is turned around in the second world. Cy stays out of all the trouble.
+test "with a bystander, a split shows nobody who blocked whom" (troubles: Troubles) {
+  members = Who.all.first_items(each(3, 4, 5))
+  others = troubles.filter(trouble => match trouble {
+    :block(who, other) => who != :cy and other != :cy
+    :hide(who) | :drop(who) | :stray(who) => who != :cy
+  })
+
+  turned = others.map(trouble => {
+    if trouble is :block(who, other) { Trouble.block(other, who) } else { trouble }
+  })
+
+  starts = (troubled_party(members, others), troubled_party(members, turned))
+  for sender in members {
+    for leaver in members {
+      var one = copy starts.0, other = copy starts.1
+      request = Step.remove(sender, if leaver == sender { none } else { leaver })
+      one.play(request)
+      other.play(request)
+      for watcher in Who.all { one.expect_same_news(edit other, watcher) }
+    }
+  }
+}
+
 // ## What a change costs
 
 fn numbered(i: Int) -> Name {

@@ -36,6 +36,11 @@ pub fn Hub.change_party(edit self, edit tx: Tx, login: Login, change: PartyChang
   // **No place is given twice.**
   claim if succeeds and change is :join(_) { @is_in_sound_party(login.name) }
 
+  // **Nobody is stranded.**
+  claim if succeeds and change.leaver(login.name) is some(leaver) {
+    @strands_nobody(old self, login.name, leaver)
+  }
+
   // Nobody is moved, or sent a party line, by a player who has blocked them.
   claim every name: Name {
     if name != login.name and (old self).hides(login.name, name) { @has_kept(old self, name) }
@@ -235,6 +240,32 @@ spec fn Hub.has_carried_out(self, was: Hub, name: Name, change: PartyChange) -> 
     :join(friend) => @has_joined(was, asker, friend)
     :leave => @has_taken_out(was, asker, name)
     :remove(companion) => @has_taken_out(was, asker, companion)
+  }
+}
+
+spec fn PartyChange.leaver(self, asker: Name) -> Name? {
+  match self {
+    :join(_) => none
+    :leave => asker
+    :remove(companion) => companion
+  }
+}
+
+// Take any visible companion who has no block with the asker, either way. They, and each member
+// whom they haven't blocked, now list just their own side of the split. No other block shows.
+spec fn Hub.strands_nobody(self, was: Hub, asker: Name, leaver: Name) -> Bool {
+  sender = was.published(asker) else return false
+  party = sender.presence.party
+  rest = party.filter(name => name != leaver)
+  every bystander in party {
+    is_on_good_terms = not was.hides(bystander, asker) and not was.hides(asker, bystander)
+    if bystander != asker and was.lists(bystander, party) and is_on_good_terms {
+      every member in party {
+        if was.lists(member, party) and not was.hides(bystander, member) {
+          if member == leaver { @lists(member, [leaver]) } else { @lists(member, rest) }
+        }
+      }
+    }
   }
 }
 

@@ -1,12 +1,10 @@
 # Notes
 
 ## Open questions
-- **May a third member work out a block from a `leave` or a `remove`?** Today they can. Ann, Bo and
-  Cy are a party, and Ann blocks Bo and leaves. Bo is skipped, so his list no longer matches Cy's,
-  and Cy gets `party bo,cy squad` and then `notice bo unavailable`. No line names a block, and Bo
-  could have published another list just then, but Cy can guess. Bo gets `notice cy unavailable`,
-  and their party stays so until he removes Ann too. The alternative is to change Bo's list as well,
-  which would show him that Ann is online.
+- **May a friend outside the party guess a block from a skip?** Today they can. If Ann blocks Bo,
+  her only companion, and leaves, their friend Di sees Ann turn `joinable` while Bo stays
+  `unavailable`. If Bo had made the block, both would turn `joinable`. Di would see the same if Ann
+  had only published that she's alone. The alternative is to move Bo, which would break rule 11.
 
 ## Rules that must always hold
 1. If a party is shown to me as joinable, my whole party fits in it, and we can all play together:
@@ -23,7 +21,9 @@
 9. A join moves all of us or none of us, and nobody is ever given an answer about a half-moved
    party.
 10. No reply to `join`, `leave` or `remove`, and no `party` line, tells an invisible player from an
-    offline one, or says who blocked whom.
+    offline one, or says who blocked whom. Nor do the notices that follow a `leave` or a `remove`
+    tell an invisible member from an offline one.
+11. A player whom I've blocked is never told of a change to the party that only I could have made.
 
 ## Other rules
 ### Parties
@@ -36,7 +36,10 @@
 - `join` gets `ok` exactly when the sender's answer for that friend is `joinable`. Their companions
   aren't asked, whatever their privacy.
 - `leave` and `remove` affect those on the sender's list who are signed in and list the same party,
-  visible or not, apart from any whom the sender has blocked.
+  visible or not, apart from any who are skipped, as README.md says. Each blocked companion is judged
+  separately, on the party as it was just before the request. The member who could have asked may be
+  the one who's being removed, or another whom the sender has blocked.
+- A skipped companion keeps their list, and gets no `party` line.
 - Blocking a companion doesn't stop them from removing me, since I have to seem offline to them.
 - A player who was removed may join again at once, unless privacy or a block keeps them out.
 - Going offline, going invisible and blocking take nobody off a list.

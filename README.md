@@ -35,7 +35,7 @@ publishes a squad and then a solo game:
 | `hello TOKEN` | Signs in. It has to come first, and it ends that player's earlier connection. |
 | `publish party=… mode=… version=… maps=… privacy=…` | Replaces your presence. All five fields are needed. Until the first one, you seem offline and get no notices. |
 | `join NAME` | Joins your whole party to that friend's, if their answer is `joinable`. You and your companions take their mode. |
-| `leave`, `remove NAME` | Takes you, or any companion, out of your party. It affects those on your list who are signed in and list the same party, visible or not, unless you've blocked them. |
+| `leave`, `remove NAME` | Takes you, or any companion, out of your party. It affects those on your list who are signed in and list the same party, visible or not. One whom you've blocked may be skipped (see below). |
 | `friend NAME`, `unfriend NAME` | Starts or stops watching a player, and letting them see you. You see each other once you've both said it. |
 | `block NAME`, `unblock NAME` | Starts or ends a block. A block also unfriends. |
 | `friends`, `blocks` | Lists yours, as `ok NAME NAME …`. |
@@ -61,6 +61,12 @@ A notice is `notice NAME ANSWER`, with the first of these that applies:
 Each player whose party is changed by a `join`, a `leave` or a `remove` gets `party NAMES MODE`, as
 in `party ann,bo,cy squad`. It follows the sender's reply, comes before the notices that the change
 causes, and gives the player's party and mode as they are when it's sent.
+
+`leave` and `remove` skip a companion whom you've blocked only if no other member could have asked
+for the change, since you have to seem offline to that companion. Such a member is anyone else on
+your list who is visible, lists the same party, and has blocked neither you nor that companion.
+**A skip can hint at the block.** A third member who is invisible, or has blocked you, may still be
+able to guess it, from seeing that companion left behind. So may a friend outside the party.
 
 If one of those three is refused, nothing changes. It gets the first of these that applies:
 `error unpublished`, `error invisible` (if you are), `error yourself`, and then `error not_in_party`
@@ -94,10 +100,13 @@ change to it, made as the connection's own player, and gets `ok` only if it was 
 - A request changes just the lists that it's said to above, and the newcomers' modes. Each player
   whose list it changes becomes due a `party` line, and nobody else does. The hub gives that line
   the party and mode that the player has when it's taken.
-- Nobody is moved by a player who has blocked them.
+- After a `leave` or a `remove`, a visible companion who has no block with the sender, either way,
+  lists just their own side of the split. So does each member who listed that party and whom they
+  haven't blocked, whatever other blocks there are.
+- Nobody is moved by a player who has blocked them, unless another member is visible, lists the same
+  party and hasn't blocked them.
 - The outcome is the same for everyone else whether some other player is offline, is invisible or
-  has blocked the sender, if all else is equal. That doesn't cover a block by the sender, which a
-  third member can guess from the notices that follow (see NOTES.md).
+  has blocked the sender, if all else is equal.
 - A `publish` changes nobody else's list, and with `party=*` it keeps any that its player has.
 
 **Notices.** These are about the list of notices that a connection takes from the hub.
@@ -129,6 +138,8 @@ hub happen whole and one at a time.
 - Parsing a line, carrying out each valid request, and writing out refusals, parties and notices as
   lines, in the right order.
 - What clients get when several ask to join at once.
+- That the lines after a `leave` or a `remove` are the same whichever way each block goes, if one
+  member is visible, lists that party and has no part in any block.
 - That a connection is woken for its news and keeps its own record of what it has sent, and that a
   player goes offline however their connection ends.
 - That no other reply gives away a block or an invisible player, and that an invisible player's

@@ -256,11 +256,33 @@ fn troubled_party(members: [Who], troubles: [Trouble]) -> World {
   world
 }
 
+fn split(sender: Who, leaver: Who) -> Step {
+  :remove(sender, if leaver == sender { none } else { leaver })
+}
+
 fn World.expect_same_news(edit self, edit other: World, watcher: Who) {
   if not @people[watcher].is_online { return }
   expect @last_replies.get(watcher) == other.last_replies.get(watcher)
   expect @party_line(watcher) == other.party_line(watcher)
   expect @notices(watcher) == other.notices(watcher)
+}
+
+test "a split agrees with the model, whatever the party's troubles" (troubles: Troubles) {
+  members = Who.all.first_items(each(2, 3, 4, 5))
+  start = troubled_party(members, troubles)
+  var read = Map<(Who, Who), Answer>()
+  for watcher in Who.all { _ = model.due_notices(start.people, watcher, edit read) }
+
+  for sender in members {
+    for leaver in members {
+      var world = copy start, told = copy read
+      world.play(split(sender, leaver))
+      for watcher in Who.all.filter(who => world.people[who].is_online) {
+        expect world.party_line(watcher) == world.people[watcher].due_party()
+        expect world.notices(watcher) == model.due_notices(world.people, watcher, edit told)
+      }
+    }
+  }
 }
 
 // Each block is turned around in the second world. Cy stays out of all the trouble.
@@ -279,9 +301,8 @@ test "with a bystander, a split shows nobody who blocked whom" (troubles: Troubl
   for sender in members {
     for leaver in members {
       var one = copy starts.0, other = copy starts.1
-      request = Step.remove(sender, if leaver == sender { none } else { leaver })
-      one.play(request)
-      other.play(request)
+      one.play(split(sender, leaver))
+      other.play(split(sender, leaver))
       for watcher in Who.all { one.expect_same_news(edit other, watcher) }
     }
   }

@@ -107,6 +107,17 @@ pub fn join(edit people: Map<Who, Person>, asker: Who, friend: Who) -> Text {
   "ok"
 }
 
+fn is_skipped(people: Map<Who, Person>, asker: Who, companion: Who) -> Bool {
+  if people[asker].relations.get(companion) != some(:blocked) { return false }
+  for who in people[asker].party.difference(Set.of([asker, companion])) {
+    member = people[who]
+    if not member.is_visible() or member.party != people[asker].party { continue }
+    if [asker, companion].all(one => member.relations.get(one) != some(:blocked)) { return false }
+  }
+
+  true
+}
+
 // With no companion, this is `leave`.
 pub fn remove(edit people: Map<Who, Person>, asker: Who, companion: Who?) -> Text {
   sender = copy people[asker]
@@ -115,10 +126,11 @@ pub fn remove(edit people: Map<Who, Person>, asker: Who, companion: Who?) -> Tex
   leaver = companion else asker
   if not sender.party.has(leaver) { return "error not_in_party" }
 
+  skipped = sender.party.filter(who => is_skipped(people, asker, who))
   for who in sender.party {
     edit person = people[who]
     if not person.is_online or person.party != sender.party { continue }
-    if sender.relations.get(who) == some(:blocked) { continue }
+    if skipped.has(who) { continue }
     person.party.retain(member => (member == leaver) == (who == leaver))
     if person.party != sender.party { person.was_moved = true }
   }

@@ -41,9 +41,16 @@ pub fn Hub.change_party(edit self, edit tx: Tx, login: Login, change: PartyChang
     @strands_nobody(old self, login.name, leaver)
   }
 
-  // Nobody is moved, or sent a party line, by a player who has blocked them.
+  // Nobody is moved, or sent a party line, by a player who has blocked them, unless they have
+  // another companion who is visible and hasn't.
   claim every name: Name {
-    if name != login.name and (old self).hides(login.name, name) { @has_kept(old self, name) }
+    if name != login.name and (old self).hides(login.name, name) and not @has_kept(old self, name) {
+      (old self).published(name) is some(blocked) and any other in blocked.presence.party {
+        other != name
+          and (old self).lists(other, blocked.presence.party)
+          and not (old self).hides(other, name)
+      }
+    }
   }
 
   if not @is_current(login) { fail Replaced {} }
@@ -88,10 +95,27 @@ fn Hub.take_out(edit self, edit tx: Tx, asker: Player, leaver: Name) {
   rest = party.filter(name => name != leaver)
   if rest.is_empty() { return }
 
-  // The asker has to go on seeming offline to anyone whom they've blocked.
-  affected = party.filter(name => not asker.contacts.has_blocked(name))
+  affected = party.filter(name => not @must_skip(asker, name))
   @move(edit tx, affected.filter(name => name != leaver), from: party, to: rest)
   @move(edit tx, affected.filter(name => name == leaver), from: party, to: [leaver])
+}
+
+// The asker has to go on seeming offline to a companion whom they've blocked. So that companion is
+// left alone, unless another member could have asked for the change. A member who is invisible, or
+// has blocked either of the two, doesn't count, since they have to seem offline as well.
+fn Hub.must_skip(self, asker: Player, companion: Name) -> Bool {
+  claim result == @is_skipped(asker, companion)
+
+  party = asker.presence.party
+  asker.contacts.has_blocked(companion) and not party.any(name => {
+    name != asker.name
+      and name != companion
+      and @player(name) is some(member)
+      and member.is_visible()
+      and member.presence.party == party
+      and not member.contacts.has_blocked(asker.name)
+      and not member.contacts.has_blocked(companion)
+  })
 }
 
 // Moves those of the members who list the party `from`, and gives them the mode if there is one.
@@ -219,12 +243,25 @@ spec fn Hub.has_joined(self, was: Hub, asker: Player, friend: Name) -> Bool {
   }
 }
 
+spec fn Hub.could_have_asked(self, member: Name, asker: Player, companion: Name) -> Bool {
+  member != asker.name
+    and member != companion
+    and @lists(member, asker.presence.party)
+    and not @hides(member, asker.name)
+    and not @hides(member, companion)
+}
+
+spec fn Hub.is_skipped(self, asker: Player, companion: Name) -> Bool {
+  asker.contacts.relations.get(companion) == some(:blocked)
+    and every member in asker.presence.party { not @could_have_asked(member, asker, companion) }
+}
+
 spec fn Hub.has_taken_out(self, was: Hub, asker: Player, leaver: Name) -> Bool {
   party = asker.presence.party
   rest = party.filter(name => name != leaver)
   every name: Name {
-    is_blocked = asker.contacts.relations.get(name) == some(:blocked)
-    if rest.size == 0 or not party.has(name) or not was.lists(name, party) or is_blocked {
+    is_member = party.has(name) and was.lists(name, party)
+    if rest.size == 0 or not is_member or was.is_skipped(asker, name) {
       @has_kept(was, name)
     } else if name == leaver {
       @has_moved(was, name, [leaver], none)
@@ -338,8 +375,8 @@ pub proof fn moves_look_alike(
     if before.0.published(asker) is some(sender) {
       match change {
         :join(friend) => is_joined_alike(before, after, sender, friend, name)
-        :leave => is_taken_out_alike(before, after, sender, asker, name)
-        :remove(companion) => is_taken_out_alike(before, after, sender, companion, name)
+        :leave => is_taken_out_alike(before, after, player, sender, asker, name)
+        :remove(companion) => is_taken_out_alike(before, after, player, sender, companion, name)
       }
     }
   }

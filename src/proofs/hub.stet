@@ -151,12 +151,23 @@ proof fn is_joined_alike(
 proof fn is_taken_out_alike(
   before: (Hub, Hub),
   after: (Hub, Hub),
+  player: Name,
   asker: Player,
   leaver: Name,
   name: Name,
 ) {
-  require identical(before.0.published(name), before.1.published(name))
+  require before.0.differs_only_in(before.1, player) and name != player
+  require before.0.hides(player, asker.name) and before.1.hides(player, asker.name)
   require after.0.has_taken_out(before.0, asker, leaver)
   require after.1.has_taken_out(before.1, asker, leaver)
   claim identical(after.0.published(name), after.1.published(name))
+
+  prove identical(before.0.published(name), before.1.published(name))
+  prove every member in asker.presence.party {
+    before.0.could_have_asked(member, asker, name) == before.1.could_have_asked(member, asker, name)
+  } by {
+    prove member == player or identical(before.0.published(member), before.1.published(member))
+  }
+
+  prove before.0.is_skipped(asker, name) == before.1.is_skipped(asker, name)
 }

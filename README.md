@@ -104,7 +104,8 @@ change to it, made as the connection's own player, and gets `ok` only if it was 
   lists just their own side of the split. So does each member who listed that party and whom they
   haven't blocked, whatever other blocks there are.
 - Nobody is moved by a player who has blocked them, unless another member is visible, lists the same
-  party and hasn't blocked them.
+  party and hasn't blocked them. Had the blocker been offline, some other member could have made a
+  request that gave them the same list and mode, and a `party` line.
 - The outcome is the same for everyone else whether some other player is offline, is invisible or
   has blocked the sender, if all else is equal.
 - A `publish` changes nobody else's list, and with `party=*` it keeps any that its player has.

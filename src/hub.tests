@@ -308,6 +308,23 @@ test "with a bystander, a split shows nobody who blocked whom" (troubles: Troubl
   }
 }
 
+// Whether a blocked companion is skipped depends on the other members, so it mustn't count Cy.
+test "a split doesn't show whether a member is invisible or offline" (troubles: Troubles) {
+  members = Who.all.first_items(each(3, 4, 5))
+  starts = (
+    troubled_party(members, troubles + [:hide(:cy)]),
+    troubled_party(members, troubles + [:drop(:cy)]),
+  )
+  for sender in members.filter(who => who != :cy) {
+    for leaver in members {
+      var hiding = copy starts.0, gone = copy starts.1
+      hiding.play(split(sender, leaver))
+      gone.play(split(sender, leaver))
+      for watcher in [Who.ann, :bo, :di, :eve] { hiding.expect_same_news(edit gone, watcher) }
+    }
+  }
+}
+
 // ## What a change costs
 
 fn numbered(i: Int) -> Name {

@@ -31,15 +31,20 @@ fn play() {
   for player, edit client in clients { client.request([presence_of(player), "ping"]) }
 
   join = "join {name_of(half)}"
-  for (line, answer) in [
-    (join, "full"),
-    ("leave", "joinable"),
-    (join, "full"),
-    ("remove {name_of(1)}", "joinable"),
-  ] {
+  blocks = List.filled_by(members - 1, i => "block {name_of(i + 1)}")
+  steps: List<(Int, List<Text>, Text)> = [
+    (0, [join], "full"),
+    (0, ["leave"], "joinable"),
+    (0, [join], "full"),
+    (0, ["remove {name_of(1)}"], "joinable"),
+    (1, ["join {name_of(1 + half)}"], "full"),
+    (0, blocks, "unavailable"),
+    (0, ["leave"], "joinable"),  // The others stay together, though the leaver blocked them all.
+  ]
+  for (sender, lines, answer) in steps {
     began = Clock.monotonic()
-    clients[0].request([line])
-    Console.print("{line}: {Clock.monotonic() - began}")
+    clients[sender].request(lines)
+    Console.print("{lines[0]}: {Clock.monotonic() - began}")
     for fan in members..players {
       clients[fan].await_line("notice {name_of(fan % members)} {answer}")
     }

@@ -36,9 +36,9 @@
 - `join` gets `ok` exactly when the sender's answer for that friend is `joinable`. Their companions
   aren't asked, whatever their privacy.
 - `leave` and `remove` affect those on the sender's list who are signed in and list the same party,
-  visible or not, apart from any who are skipped, as README.md says. Each blocked companion is judged
-  separately, on the party as it was just before the request. The member who could have asked may be
-  the one who's being removed, or another whom the sender has blocked.
+  visible or not, apart from any who are skipped, as README.md says. Each blocked companion is
+  judged separately, on the party as it was just before the request. The member who could have asked
+  may be the one who's being removed, or another whom the sender has blocked.
 - A skipped companion keeps their list, and gets no `party` line.
 - Blocking a companion doesn't stop them from removing me, since I have to seem offline to them.
 - A player who was removed may join again at once, unless privacy or a block keeps them out.
@@ -52,6 +52,9 @@
 ### How far secrets are kept
 - No notice sets a block apart from a privacy choice. But players who compare notes, or who try
   different companions, can guess that there is one.
+- Whether a companion whom I've blocked is skipped can depend on whether the third member has
+  blocked me. To that companion, it looks as if the third member had published another list, or had
+  asked for the change.
 - If I block a stranger and my friend's party turns `unavailable`, I learn that they're in it.
 - Invisibility covers the lines that are sent, and not their timing. A change takes a little longer
   when an invisible player has to be told of it.

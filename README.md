@@ -63,8 +63,9 @@ in `party ann,bo,cy squad`. It follows the sender's reply, comes before the noti
 causes, and gives the player's party and mode as they are when it's sent.
 
 `leave` and `remove` skip a companion whom you've blocked only if no other member could have asked
-for the change, since you have to seem offline to that companion. Such a member is anyone else on
-your list who is visible, lists the same party, and has blocked neither you nor that companion.
+for the change, since you have to seem offline to that companion. Such a member is anyone on your
+list, apart from the two of you, who is visible, lists the same party, and has blocked neither.
+
 **A skip can hint at the block.** A third member who is invisible, or has blocked you, may still be
 able to guess it, from seeing that companion left behind. So may a friend outside the party.
 
@@ -100,9 +101,9 @@ change to it, made as the connection's own player, and gets `ok` only if it was 
 - A request changes just the lists that it's said to above, and the newcomers' modes. Each player
   whose list it changes becomes due a `party` line, and nobody else does. The hub gives that line
   the party and mode that the player has when it's taken.
-- After a `leave` or a `remove`, a visible companion who has no block with the sender, either way,
-  lists just their own side of the split. So does each member who listed that party and whom they
-  haven't blocked, whatever other blocks there are.
+- After a `leave` or a `remove`, a visible companion who listed the same party, and has no block
+  with the sender either way, lists just their own side of the split. So does each member who listed
+  that party and whom that companion hasn't blocked, whatever other blocks there are.
 - Nobody is moved by a player who has blocked them, unless another member is visible, lists the same
   party and hasn't blocked them. Had the blocker been offline, some other member could have made a
   request that gave them the same list and mode, and a `party` line.

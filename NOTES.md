@@ -1,10 +1,14 @@
 # Notes
 
 ## Open questions
-- **May a friend outside the party guess a block from a skip?** Today they can. If Ann blocks Bo,
-  her only companion, and leaves, their friend Di sees Ann turn `joinable` while Bo stays
-  `unavailable`. If Bo had made the block, both would turn `joinable`. Di would see the same if Ann
-  had only published that she's alone. The alternative is to move Bo, which would break rule 11.
+- **May `missing` say that a companion who hasn't made me their friend is `elsewhere`?** The ticket's
+  words say so, but today they're `offline`. Anyone can put any name on their list, so `elsewhere`
+  would let a stranger watch any player come and go, which would break rule 6. The cost is that a
+  friend's friend who wanders off looks as if they had dropped.
+- **May `missing` let a third member who has blocked a skipped companion guess the sender's block?**
+  Today it does. If Ann and Cy have both blocked Bo, and Ann leaves, Cy's `missing` names Bo. If Bo
+  had blocked Ann instead, it wouldn't. Cy would see the same if Bo had published another list. The
+  alternative is never to name someone whom I've blocked, though they're whom I'd want to remove.
 
 ## Rules that must always hold
 1. If a party is shown to me as joinable, my whole party fits in it, and we can all play together:
@@ -24,6 +28,8 @@
     offline one, or says who blocked whom. Nor do the notices that follow a `leave` or a `remove`
     tell an invisible member from an offline one.
 11. A player whom I've blocked is never told of a change to the party that only I could have made.
+12. Asking who is `missing` changes nothing, and nobody else gets a line because I asked.
+13. While `missing` names anyone, none of my friends is `joinable` for me.
 
 ## Other rules
 ### Parties
@@ -48,6 +54,14 @@
   it has since published another.
 - `party=*` keeps the party that the player has when the `publish` is carried out, after any wait
   for its turn. It doesn't keep the mode, so it can replace one that a join gave them.
+
+### Missing companions
+- `missing` gives `offline` for a companion who is invisible (rule 3) or has blocked me (rule 4),
+  whatever party they list, and whether or not we were friends.
+- `elsewhere` needs them to have made me their friend (rule 6), even if their list has me on it. I
+  needn't have made them mine.
+- My own privacy and blocks make no difference to my reply. So it can be just `ok` while a block
+  between two of us keeps every other party `unavailable`.
 
 ### How far secrets are kept
 - No notice sets a block apart from a privacy choice. But players who compare notes, or who try
@@ -76,7 +90,7 @@
 - A change of contacts that got no reply may or may not have been saved. If it was, it counts.
 - After `unfriend` or `block`, you get no more notices about that player, and no last one.
 - A companion who isn't your friend still shows whether they're visible, through your party's
-  answers. That needs them to list the same party as you.
+  answers and `missing`. That needs them to list the same party as you.
 - An invisible player gets notices as usual.
 - The notices that a request causes for its sender follow its reply. Those sent together are in
   order of name.

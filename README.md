@@ -36,6 +36,7 @@ publishes a squad and then a solo game:
 | `publish party=… mode=… version=… maps=… privacy=…` | Replaces your presence. All five fields are needed. Until the first one, you seem offline and get no notices. |
 | `join NAME` | Joins your whole party to that friend's, if their answer is `joinable`. You and your companions take their mode. |
 | `leave`, `remove NAME` | Takes you, or any companion, out of your party. It affects those on your list who are signed in and list the same party, visible or not. One whom you've blocked may be skipped (see below). |
+| `missing` | Lists your companions who aren't there with you, in order of name, as `ok bo=offline cy=elsewhere` (see below). |
 | `friend NAME`, `unfriend NAME` | Starts or stops watching a player, and letting them see you. You see each other once you've both said it. |
 | `block NAME`, `unblock NAME` | Starts or ends a block. A block also unfriends. |
 | `friends`, `blocks` | Lists yours, as `ok NAME NAME …`. |
@@ -73,6 +74,16 @@ If one of those three is refused, nothing changes. It gets the first of these th
 `error unpublished`, `error invisible` (if you are), `error yourself`, and then `error not_in_party`
 for `remove`, or `error ANSWER` for `join`. That's `offline` for anyone whom you haven't made your
 friend.
+
+`missing` tells you whom to wait for or to `remove`. While it names anyone, none of your friends is
+`joinable`. It changes nothing, and its only refusal is `error unpublished`. It leaves out you, and
+each companion who is visible, lists the same party and hasn't blocked you, whether or not you're
+friends. The others get a reason:
+
+| Reason | Meaning |
+|-|-|
+| `elsewhere` | They're visible and have made you their friend, but list another party. |
+| `offline` | They're offline, haven't published or aren't a player. Or they have to seem so: they're invisible, have blocked you, or list another party and haven't made you their friend. It never says which. |
 
 A change of friends or blocks may get `error yourself`, `error blocked_by_you`, `error too_many` or
 `error try_again`, and only the last may have been saved. Other trouble ends the connection with

@@ -142,6 +142,26 @@ pub fn Directory.answer(self, watcher: Player, name: Name) -> Answer {
   joining.admission(newcomers, hosts)
 }
 
+// Why a companion is missing. The client is told the case's name.
+pub type Absence =
+  | offline    // or has to seem so to the viewer
+  | elsewhere  // lists another party
+
+// The viewer's companions who aren't there with them, in the order of the viewer's list.
+pub fn Directory.missing(self, viewer: Player) -> List<(Name, Absence)> {
+  viewer.presence.party.filter_map(name => (name, try @absence(viewer, name)))
+}
+
+fn Directory.absence(self, viewer: Player, name: Name) -> Absence? {
+  if name == viewer.name { return none }
+  companion = @visible.get(name) else return :offline
+  if companion.contacts.has_blocked(viewer.name) { return :offline }
+  if companion.presence.party == viewer.presence.party { return none }
+
+  // Anyone can put any name on their list, so that mustn't let them watch a stranger.
+  if companion.contacts.has_friend(viewer.name) { :elsewhere } else { :offline }
+}
+
 // **Invisibility.** Whatever an invisible player publishes, and whoever their contacts are, they
 // leave the directory exactly as if they had gone offline.
 pub fn hiding_is_leaving(directory: Directory, player: Player) -> ProofOnly<Bool> {

@@ -8,7 +8,7 @@ part parties, proofs/hub
 import shared_state { SharedState, Table, Tx, Visitor }
 import tasks
 import ./contacts { Contacts }
-import ./directory { Directory }
+import ./directory { Absence, Directory }
 import ./joining { Answer }
 import ./marks { Marks }
 import ./names { Name, is_in_name_order }
@@ -319,6 +319,14 @@ fn Hub.mark(edit self, edit tx: Tx, watcher: Name, friend: Name) {
 
   if @stale.at(watcher).is_empty() { tx.wake_all(news_for(watcher)) }
   if not @stale.at(watcher).has(friend) { @stale.at_to_edit(watcher).add(friend) }
+}
+
+// ## Missing companions
+
+// Returns none if the player hasn't published yet.
+pub fn Hub.missing(self, login: Login) -> List<(Name, Absence)>? {
+  if not @is_current(login) { fail Replaced {} }
+  @directory.missing(try @player(login.name))
 }
 
 // ## News

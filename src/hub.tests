@@ -220,6 +220,7 @@ test "a connection that has been replaced can't touch the new one" {
   expect world.hub.publish(edit tx, replaced, publication_of(world.people[:bo])) fails Replaced {}
   expect world.hub.take_news(replaced) fails Replaced {}
   expect world.hub.take_party(replaced) fails Replaced {}
+  expect world.hub.missing(replaced) fails Replaced {}
   for change in [PartyChange.leave, :join("bo"), :remove("bo")] {
     expect world.hub.change_party(edit tx, replaced, change) fails Replaced {}
   }

@@ -684,6 +684,147 @@ test "two blocked companions are both moved, since each could have removed the s
   })
 }
 
+// ## Missing companions
+
+// Sends a request that should succeed, and has everyone who is listed read their lines.
+fn settle(sender: Str, line: Str, readers: List<Text> = players) {
+  expect send(sender, line).lines().has("ok")
+  for name in readers { _ = receive(name) }
+}
+
+test "nobody is missing from a player who is alone, or whose party is all there" {
+  with_server(() => {
+    gather()
+    quietly("ann", "missing", "ok")
+    settle("bo", "join ann")
+    for name in ["ann", "bo"] { quietly(name, "missing", "ok") }
+  })
+}
+
+test "a friend's friend who drops out is named, and can be removed" {
+  with_server(() => {
+    gather()
+    settle("ann", "unfriend cy")
+    settle("cy", "unfriend ann")
+    for name in ["cy", "ann"] { settle(name, "join bo") }
+    quietly("ann", "missing", "ok")
+
+    close("cy")
+    expect receive("ann") == "notice di unavailable"
+    _ = receive("bo")
+    for name in ["ann", "bo"] { expect send(name, "missing") == "ok cy=offline" }
+    expect send("ann", "remove cy") == "ok\nparty ann,bo squad\nnotice di joinable"
+    expect send("ann", "missing") == "ok"
+  })
+}
+
+test "as a party forms by hand, those who list another are elsewhere" {
+  with_server(() => {
+    gather()
+    settle("ann", publish(party: "cy,bo"))
+    quietly("ann", "missing", "ok bo=elsewhere cy=elsewhere")
+
+    settle("bo", publish(party: "ann,cy"))
+    settle("cy", publish(party: "ann"))
+    for name in ["ann", "bo"] { quietly(name, "missing", "ok cy=elsewhere") }
+    quietly("cy", "missing", "ok ann=elsewhere")
+
+    settle("cy", publish(party: "ann,bo"))
+    for name in players[..3] { quietly(name, "missing", "ok") }
+  })
+}
+
+test "a companion who comes back is offline until he publishes, and then elsewhere" {
+  with_server(() => {
+    gather()
+    settle("bo", "join ann")
+    close("bo")
+    _ = receive("ann")
+    expect send("ann", "missing") == "ok bo=offline"
+    sign_in("bo")
+    expect send("ann", "missing") == "ok bo=offline"
+
+    settle("bo", publish(party: "*"))
+    quietly("ann", "missing", "ok bo=elsewhere")
+    settle("bo", publish(party: "ann"))
+    quietly("ann", "missing", "ok")
+  })
+}
+
+test "both reasons come in order of name, and asking often delays and tells nobody" {
+  with_server(() => {
+    gather()
+    close("bo")
+    settle("ann", publish(party: "zed,di,bo"), readers: ["ann", "cy", "di"])
+    reply = "ok bo=offline di=elsewhere zed=offline"
+    expect time_flood("ann", "missing", 200, reply) < 200
+    for name in ["ann", "cy", "di"] { expect receive(name) == "" }
+
+    // Her allowance for changes is still there.
+    expect time_flood("ann", publish(party: "*"), 45) < 200
+  })
+}
+
+test "a companion who is there but unable to play isn't missing" {
+  with_server(() => {
+    gather()
+    settle("bo", "join ann")
+    settle("bo", publish(party: "*", mode: "solo", version: "2", maps: "port"))
+    for name in ["ann", "bo"] { quietly(name, "missing", "ok") }
+  })
+}
+
+test "missing is refused before a connection's first publish, and takes no argument" {
+  with_server(() => {
+    gather()
+    expect send("laptop", hello("ann")) == "ok ann"
+    expect send("laptop", "missing") == "error unpublished"
+    expect send("laptop", "ping") == "ok"
+    expect send("laptop", publish()).starts_with("ok")
+    expect send("laptop", "missing bo") == "bye bad_command"
+  })
+}
+
+test "a companion who hides, or has blocked the asker, is offline wherever he is" {
+  with_server(() => {
+    gather()
+    settle("bo", "join ann")
+    if each(false, true) { settle("bo", "unfriend ann") }
+    party = each("ann", "")
+    if each(false, true) {
+      settle("bo", publish(party: party, privacy: "invisible"))
+    } else {
+      settle("bo", publish(party: party))
+      settle("bo", "block ann")
+    }
+
+    quietly("ann", "missing", "ok bo=offline")
+  })
+}
+
+test "listing a stranger doesn't show whether he's online" {
+  with_server(() => {
+    arrive("ann", ["bo"], publish(party: "bo"))
+    expect send("ann", "missing") == "ok bo=offline"
+    arrive("bo", [], publish(party: each("", "ann,cy")))
+    expect send("ann", "missing") == "ok bo=offline"
+
+    settle("bo", "friend ann", readers: ["ann"])
+    expect send("ann", "missing") == "ok bo=elsewhere"
+  })
+}
+
+test "the asker's own privacy and contacts make no difference to who is missing" {
+  with_server(() => {
+    gather()
+    settle("bo", "join ann")
+    settle("ann", each(publish(party: "*", privacy: "invisible"), "block bo", "unfriend bo"))
+    quietly("ann", "missing", "ok")
+    settle("bo", publish())
+    quietly("ann", "missing", "ok bo=elsewhere")
+  })
+}
+
 // ## Races and failures
 
 // Sends a line, and returns all that arrives until the connection is quiet.
@@ -807,10 +948,10 @@ test "a slow save doesn't hold back the reply before it" {
   })
 }
 
-// Sends a request many times over, and returns how many milliseconds it takes to get every `ok`.
-fn time_flood(connection: Str, line: Str, count: Size) -> Int {
+// Sends a request many times over, and returns how many milliseconds it takes to get every reply.
+fn time_flood(connection: Str, line: Str, count: Size, each_reply: Str = "ok") -> Int {
   since = checkpoint()
-  replies = "ok\n".repeat(count)
+  replies = "{each_reply}\n".repeat(count)
   flood = "{line}\n".repeat(count)
   reply = write_bytes_until(connection, flood, 30s, reply => reply.bytes().size >= replies.size)
   expect reply.bytes() == replies
@@ -860,6 +1001,14 @@ test "other requests are slowed to 100 a second, and don't hold up another playe
     wait(1s)
     expect 4_900 <= time_flood("ann", each("ping", "friends"), 3000) <= 5_500
     expect time_flood("bo", "ping", 100) < 500
+  })
+}
+
+test "missing shares the pace of those other requests" {
+  with_server(() => {
+    arrive("ann", [])
+    _ = time_flood("ann", "friends", 2500)
+    expect 4_500 <= time_flood("ann", "missing", 500) <= 5_500
   })
 }
 

@@ -21,7 +21,7 @@ pub fn rate_of(request: Request, has_published: Bool) -> Rate {
   match request {
     :publish(_) | :change_party(_) => announcements
     :change_contact(_, _) => if has_published { announcements } else { other_requests }
-    :ping | :list_contacts(_) => other_requests
+    :ping | :list_contacts(_) | :list_missing => other_requests
   }
 }
 

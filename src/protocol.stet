@@ -12,6 +12,7 @@ pub type Request =
   | change_party(PartyChange)
   | change_contact(Action, Name)
   | list_contacts(Relation)
+  | list_missing
 
 // Why a line can't be accepted. The client is told the case's name.
 pub type BadLine = bad_command | bad_name
@@ -37,6 +38,7 @@ pub fn parse_request(player: Name, line: [u8], modes: Modes) -> Request {
     ["join", friend] => :change_party(:join(parse_name(friend)))
     ["leave"] => :change_party(:leave)
     ["remove", companion] => :change_party(:remove(parse_name(companion)))
+    ["missing"] => :list_missing
     ["friends"] => :list_contacts(:friend)
     ["blocks"] => :list_contacts(:blocked)
     [verb, other] => {

@@ -209,6 +209,12 @@ fn respond(login: Login, request: Request) -> Text {
       for name in refresh_contacts(login.name).with_relation(relation) { reply.add(" {name}") }
       reply
     }
+    :list_missing => {
+      missing = shared_state.read(Live, live => live.missing(login)) else return "error unpublished"
+      var reply = "ok"
+      for (name, absence) in missing { reply.add(" {name}={absence.name}") }
+      reply
+    }
   }
 }
 

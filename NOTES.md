@@ -62,6 +62,7 @@
   needn't have made them mine.
 - My own privacy and blocks make no difference to my reply. So it can be just `ok` while a block
   between two of us keeps every other party `unavailable`.
+- Any notices and `party` line that I'm due come before the reply, so that the two agree (rule 13).
 
 ### How far secrets are kept
 - No notice sets a block apart from a privacy choice. But players who compare notes, or who try

@@ -883,6 +883,57 @@ test "a star that's waiting its turn doesn't undo a join" {
   })
 }
 
+test "a missing that waited its turn follows the lines about what changed meanwhile" {
+  with_server(() => {
+    gather()
+    settle("bo", "join ann")
+    _ = time_flood("ann", "ping", 2500)
+    _ = write_bytes("ann", "missing\n".repeat(100), 0s)
+    wait(500ms)
+    expect send("cy", "join ann").starts_with("ok")
+    wait(100ms)
+    close("cy")
+    wait(1s)
+
+    var heard = receive("ann").lines()
+    heard.dedup()
+    expect heard.join("\n") == """
+      ok
+      party ann,bo,cy squad
+      notice cy together
+      ok
+      notice cy offline
+      notice di unavailable
+      ok cy=offline
+      """
+  })
+}
+
+test "when one asks as others come and go, nobody is named while a friend is shown as joinable" {
+  with_server(() => {
+    gather()
+    settle("bo", "join ann")
+    (heard, _, _) = simulate(
+      only: [],
+      () => tasks.all(
+        () => send_and_listen("ann", "missing\nmissing\nmissing"),
+        () => send("bo", publish(party: "*", privacy: "invisible")),
+        () => send("cy", "join ann"),
+      ),
+    )
+
+    // A half-moved party would have Cy elsewhere.
+    var is_di_joinable = true
+    for line in heard.lines() {
+      if line.starts_with("notice di ") { is_di_joinable = line == "notice di joinable" }
+      if line.starts_with("ok ") { expect line == "ok bo=offline" and not is_di_joinable }
+    }
+
+    expect heard.lines().count(line => line.starts_with("ok")) == 3
+    expect send("ann", "missing") == "ok bo=offline"
+  })
+}
+
 test "when everyone publishes at once, each is left with the true answers" {
   with_server(() => {
     for name in players { arrive(name, players.filter(other => other != name)) }

@@ -146,7 +146,11 @@ fn converse(edit connection: listener.Connection, login: Login, modes: Modes) {
     limit = pace.rate_of(request, has_published)
     pace.wait_for_turn(edit connection, limit, name, () => is_current(login))
     check_current(login)
-    connection.send("{respond(login, request)}\n")
+    reply = respond(login, request)
+
+    // The client mustn't be told that someone is missing while it still shows a friend as joinable.
+    if request is :list_missing { send_notices(edit connection, login, edit shown) }
+    connection.send("{reply}\n")
     if request is :publish(_) { has_published = true }
   }
 }

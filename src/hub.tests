@@ -123,6 +123,11 @@ fn World.party_line(edit self, who: Who) -> Text? {
   "party {now.party.join(",")} {now.mode.name}"
 }
 
+fn World.missing(self, who: Who) -> Text {
+  absent = @hub.missing(@logins[who]) else panic("everyone who is online has published")
+  "ok" + absent.map(((name, absence)) => " {name}={absence.name}").join("")
+}
+
 // ## Tests
 
 test "each watcher is told exactly the changes in the model's answers" (steps: Steps, slow: Who) {
@@ -137,6 +142,7 @@ test "each watcher is told exactly the changes in the model's answers" (steps: S
       changes = model.due_notices(world.people, watcher, edit told)
       expect world.party_line(watcher) == world.people[watcher].due_party()
       expect world.notices(watcher) == changes
+      expect world.missing(watcher) == model.missing(world.people, watcher)
     }
   }
 }
@@ -164,6 +170,7 @@ test "a party request agrees with the model, whatever has become of the companio
     for watcher in Who.all.filter(who => world.people[who].is_online) {
       expect world.party_line(watcher) == world.people[watcher].due_party()
       expect world.notices(watcher) == model.due_notices(world.people, watcher, edit told)
+      expect world.missing(watcher) == model.missing(world.people, watcher)
     }
   }
 }
@@ -188,6 +195,7 @@ test "nobody can tell an invisible player from an offline one" (before: Steps, a
       expect hiding.last_replies.get(watcher) == gone.last_replies.get(watcher)
       expect hiding.party_line(watcher) == gone.party_line(watcher)
       expect hiding.notices(watcher) == gone.notices(watcher)
+      expect hiding.missing(watcher) == gone.missing(watcher)
     }
   }
 }
@@ -323,6 +331,15 @@ test "a split doesn't show whether a member is invisible or offline" (troubles: 
       gone.play(split(sender, leaver))
       for watcher in [Who.ann, :bo, :di, :eve] { hiding.expect_same_news(edit gone, watcher) }
     }
+  }
+}
+
+test "who is missing agrees with the model, whatever the party's troubles" (troubles: Troubles) {
+  var world = troubled_party(Who.all, troubles)
+  world.play(:relate(:bo, :ann, none))
+  world.play(:relate(:ann, :cy, none))
+  for who in Who.all.filter(who => world.people[who].is_online) {
+    expect world.missing(who) == model.missing(world.people, who)
   }
 }
 

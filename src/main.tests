@@ -1452,6 +1452,11 @@ test "every line that the broker sends is the one that the model expects" (moves
     }
 
     for who in Who.all { game.play(:reconnect(who)) }
-    for move in moves { game.play(move) }
+    for move in moves {
+      game.play(move)
+      for who in Who.all.filter(who => game.people[who].is_online) {
+        expect send(who.name, "missing") == model.missing(game.people, who)
+      }
+    }
   })
 }

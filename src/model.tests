@@ -145,6 +145,23 @@ pub fn Person.due_party(edit self) -> Text? {
   "party {members.join(",")} {@mode.name}"
 }
 
+// ## The reply to `missing`
+
+pub fn missing(people: Map<Who, Person>, asker: Who) -> Text {
+  var reply = "ok"
+  for who in Who.all {
+    if who == asker or not people[asker].party.has(who) { continue }
+    companion = people[who]
+    relation = companion.relations.get(asker)
+    seems_online = companion.is_visible() and relation != some(:blocked)
+    if seems_online and companion.party == people[asker].party { continue }
+    reason = if seems_online and relation == some(:friend) { "elsewhere" } else { "offline" }
+    reply.add(" {who.name}={reason}")
+  }
+
+  reply
+}
+
 // ## Histories
 
 // Everyone starts out online, alone, and friends with everyone else.

@@ -122,6 +122,16 @@ change to it, made as the connection's own player, and gets `ok` only if it was 
   has blocked the sender, if all else is equal.
 - A `publish` changes nobody else's list, and with `party=*` it keeps any that its player has.
 
+**Missing companions.** These are about the list that the hub gives for `missing`.
+- It has exactly the companions and reasons given above, in the order of the asker's own list. It's
+  refused only before the first `publish`, or once the connection has been replaced.
+- While it names anyone, none of the asker's friends has the answer `joinable`.
+- Nobody is `elsewhere` unless they're visible and have made the asker their friend.
+- It's the same whether some other player is offline, is invisible, has blocked the asker, or lists
+  another party and hasn't made the asker their friend, if all else is equal.
+- A connection asks only as its own player, and working out the reply changes neither the hub nor
+  anyone's saved contacts.
+
 **Notices.** These are about the list of notices that a connection takes from the hub.
 - No change is missed. The list has a notice for each friend whose answer isn't the one that the
   connection was last given, and for nobody else, in order of name.
@@ -148,8 +158,9 @@ They take the libraries' word for tables, the store and checking a token, and th
 hub happen whole and one at a time.
 
 ## What's only tested
-- Parsing a line, carrying out each valid request, and writing out refusals, parties and notices as
-  lines, in the right order.
+- Parsing a line, carrying out each valid request, and writing out refusals, parties, missing
+  companions and notices as lines, in the right order.
+- That the reply to `missing` is in order of name, and follows the notices that agree with it.
 - What clients get when several ask to join at once.
 - That the lines after a `leave` or a `remove` are the same whichever way each block goes, if one
   member is visible, lists that party and has no part in any block.
@@ -170,8 +181,9 @@ Scripts run the built broker at its limits, and (in slow/) with its memory and i
 
 ## The code
 `joining` decides between two parties, and `directory` finds those parties among the visible
-players. `hub` holds the sessions, with `marks` for the answers that a change may affect, and
-`board` drops those that turn out the same. `notices` joins the hub to a board, and has the proofs
-about what a watcher is told, whose lemmas are in src/proofs/. `parties` is the part of the hub that
-joins and splits parties. `contacts` and `saved` keep friends and blocks. `talk` runs a connection,
-with `protocol` and `publishing` to parse its lines and `pace` to slow a flood.
+players, or who is missing from one. `hub` holds the sessions, with `marks` for the answers that a
+change may affect, and `board` drops those that turn out the same. `notices` joins the hub to a
+board, and has the proofs about what a watcher is told, whose lemmas are in src/proofs/. `parties`
+is the part of the hub that joins and splits parties. `contacts` and `saved` keep friends and
+blocks. `talk` runs a connection, with `protocol` and `publishing` to parse its lines and `pace` to
+slow a flood.

@@ -325,8 +325,61 @@ fn Hub.mark(edit self, edit tx: Tx, watcher: Name, friend: Name) {
 
 // Returns none if the player hasn't published yet.
 pub fn Hub.missing(self, login: Login) -> List<(Name, Absence)>? {
+  claim succeeds == @is_current(login)
+  claim if succeeds {
+    match @published(login.name) {
+      some(asker) => result is some(named) and named == @true_missing(asker)
+      none => result is none
+    }
+  }
+
+  // **No mixed messages.** While anyone is named, no friend is joinable.
+  claim if succeeds and result is some(named) and named.size > 0 {
+    every friend: Name { @true_answer(login.name, friend) != some(:joinable) }
+  }
+
+  // **Friends only.** Nobody is said to be online whom a notice would have to show as offline.
+  claim if succeeds and result is some(named) and @published(login.name) is some(asker) {
+    every (name, absence) in named {
+      absence is :offline or @directory.true_answer(asker, name) is not :offline
+    }
+  }
+
   if not @is_current(login) { fail Replaced {} }
-  @directory.missing(try @player(login.name))
+  player = try @player(login.name)
+  proof absences_spoil_every_join(self, player)
+  @directory.missing(player)
+}
+
+spec fn Hub.true_missing(self, asker: Player) -> [(Name, Absence)] {
+  asker.presence.party.filter_map(name => (name, try @true_absence(asker, name)))
+}
+
+spec fn Hub.true_absence(self, asker: Player, name: Name) -> Absence? {
+  if name == asker.name { return none }
+  if @hides(name, asker.name) { return :offline }
+  if @lists(name, asker.presence.party) { return none }
+  relation = @sessions.get(name)?.contacts.relations.get(asker.name)
+  if relation == some(:friend) { :elsewhere } else { :offline }
+}
+
+// Whether the player is hidden from the asker, or else is neither with them nor their friend.
+spec fn Hub.is_out_of_sight(self, player: Name, asker: Player) -> Bool {
+  other = @published(player) else return true
+  @hides(player, asker.name)
+    or (other.presence.party != asker.presence.party and not other.contacts.has_friend(asker.name))
+}
+
+// **Invisibility, blocks and strangers.** Take two hubs that differ only in one player, who is out
+// of the asker's sight in each. The same companions are missing from both, for the same reasons.
+pub proof fn missing_looks_alike(a: Hub, b: Hub, player: Name, asker: Player) {
+  require a.differs_only_in(b, player)
+  require a.is_out_of_sight(player, asker) and b.is_out_of_sight(player, asker)
+  claim a.true_missing(asker) == b.true_missing(asker)
+
+  prove every name: Name { a.true_absence(asker, name) == b.true_absence(asker, name) } by {
+    prove name == player or identical(a.published(name), b.published(name))
+  }
 }
 
 // ## News

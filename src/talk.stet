@@ -190,6 +190,12 @@ fn respond(login: Login, request: Request) -> Text {
     acting == login and request is :change_party(asked) and given == asked
   }
 
+  // Asking who is missing is a read of the hub, as this player, and changes nothing.
+  claim before hub.Hub.missing(_, acting) { acting == login }
+  claim if succeeds and request is :list_missing {
+    shared_state.change never called and saved.change_contact never called
+  }
+
   match request {
     :ping => "ok"
     :publish(publication) => {

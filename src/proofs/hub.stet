@@ -171,3 +171,13 @@ proof fn is_taken_out_alike(
 
   prove before.0.is_skipped(asker, name) == before.1.is_skipped(asker, name)
 }
+
+proof fn absences_spoil_every_join(live: Hub, asker: Player) {
+  claim every friend: Name {
+    if live.directory.true_answer(asker, friend) is :joinable {
+      every name in asker.presence.party { live.true_absence(asker, name) is none }
+    }
+  } by {
+    directory.joining_needs_every_companion(live.directory, asker, friend)
+  }
+}

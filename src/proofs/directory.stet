@@ -102,30 +102,3 @@ proof fn blocker_spoils_the_join(listing: Directory, player: Name, watcher: Play
     prove any member in everyone { identical(member, blocker) }
   }
 }
-
-pub proof fn joining_needs_every_companion(listing: Directory, watcher: Player, friend: Name) {
-  claim if listing.true_answer(watcher, friend) is :joinable {
-    every name in watcher.presence.party {
-      name == watcher.name
-        or (listing.listed(name) is some(companion)
-          and companion.presence.party == watcher.presence.party
-          and not companion.contacts.has_blocked(watcher.name))
-    }
-  }
-
-  unfold listing.true_answer(watcher, friend)
-  if listing.true_answer(watcher, friend) is :joinable and listing.listed(friend) is some(host) {
-    prove every name in watcher.presence.party {
-      name == watcher.name
-        or (listing.listed(name) is some(companion)
-          and not companion.contacts.has_blocked(watcher.name))
-    } by {
-      if name != watcher.name
-          and listing.listed(name) is some(companion)
-          and companion.contacts.has_blocked(watcher.name) {
-        prove name != host.name
-        blocker_spoils_the_join(listing, name, watcher, host)
-      }
-    }
-  }
-}

@@ -177,7 +177,5 @@ proof fn absences_spoil_every_join(live: Hub, asker: Player) {
     if live.directory.true_answer(asker, friend) is :joinable {
       every name in asker.presence.party { live.true_absence(asker, name) is none }
     }
-  } by {
-    directory.joining_needs_every_companion(live.directory, asker, friend)
   }
 }

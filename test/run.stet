@@ -39,6 +39,21 @@ fn check_party(edit clients: List<Client>, size: Size) {
   for member in 0..size { clients[member].await_line("party {names} raid") }
 }
 
+// The member who was removed lists all the others again. Only the first party are his friends.
+fn ask_who_is_missing(edit clients: List<Client>) {
+  asker = 2 * party_size - 1
+  party = List.filled_by(asker, i => name_of(i)).join(",")
+  clients[asker].request(["publish party={party} mode=raid version=1 maps=dust privacy=open"])
+
+  reasons = List.filled_by(asker, i => {
+    "{name_of(i)}={if i < party_size { "elsewhere" } else { "offline" }}"
+  })
+
+  for reply in clients[asker].replies_to(List.filled(2000, "missing")) {
+    if reply != "ok {reasons.join(" ")}" { panic("got {reply}") }
+  }
+}
+
 fn play() {
   timed("saving contacts", () => {
     _ = tasks.map_index(players, max_tasks: 100, player => {
@@ -84,6 +99,11 @@ fn play() {
     check_party(edit clients, last)
     clients[last].await_line("party {name_of(last)} raid")
   })
+
+  timed(
+    "the longest list of missing companions, 2,000 times",
+    () => ask_who_is_missing(edit clients),
+  )
 }
 
 fn main() { with_broker(players, "2G", () => play()) }

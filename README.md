@@ -92,70 +92,78 @@ A change of friends or blocks may get `error yourself`, `error blocked_by_you`, 
 `bad_privacy`. NOTES.md has the limits.
 
 ## What's proved
-**Answers.** These are worked out from the broker's records of who is online.
+The *hub* is the broker's record of who is signed in, and the *store* keeps friends and blocks on
+disk. The rules for answers, parties, missing companions and notices are proved of the hub. Turning
+its results into lines, and sending them, is only tested.
+
+**Answers.**
 - If the answer is `joinable`, everyone on both parties' lists has a place and the same version,
   they all own some one map, and none of them has blocked another.
-- For a friend who isn't shown as `offline` and is in another party, if both parties' members are
-  all there, the answer is `joinable` whenever that holds and privacy allows it. Any block among
+- Take a friend in another party who isn't shown as `offline`, with every member of both parties
+  there. The answer is `joinable` whenever all of that holds and privacy allows it. Any block among
   them gives `unavailable`, as a closed party does, whoever blocked whom and whatever else is wrong.
   `full`, `version` and `maps` are only given when they're true.
 - A player's answer is `offline` unless they're visible and have made the watcher their friend.
-- Those records hold the latest presence and contacts that the hub has for each visible player, and
-  nobody else's. A replaced connection can't publish, change a party, or sign the new one out.
+- Answers use the latest presence and contacts that the hub has been given.
+- A replaced connection can't publish, change a party, or sign the new one out.
 
-**Parties.** These are about what the hub does with `join`, `leave` and `remove`. Each is a single
-change to it, made as the connection's own player, and gets `ok` only if it was carried out.
-- A request is refused exactly when one of the refusals above applies, for the first such reason,
-  and then nothing changes. So a visible player can join exactly those whose answer is `joinable`.
+**Parties.**
+- A `join`, `leave` or `remove` is a single change, made as the connection's own player, and gets
+  `ok` only if it was carried out.
+- It's refused exactly when one of the refusals above applies, for the first such reason, and then
+  nothing changes. So a visible player can join exactly those whose answer is `joinable`.
 - After a join, everyone in both parties lists the combined party, in order of name. It fits each
   one's mode, they have one version and a map in common, and none of them has blocked another.
-- A request changes just the lists that it's said to above, and the newcomers' modes. Each player
-  whose list it changes becomes due a `party` line, and nobody else does. The hub gives that line
-  the party and mode that the player has when it's taken.
-- After a `leave` or a `remove`, a visible companion who listed the same party, and has no block
-  with the sender either way, lists just their own side of the split. So does each member who listed
-  that party and whom that companion hasn't blocked, whatever other blocks there are.
+- A request changes only the lists described above, and the newcomers' modes. Each player whose list
+  changes is due a `party` line, with their latest party and mode. Nobody else becomes due one.
+- Say that a visible companion lists the sender's party, and neither has blocked the other. Then a
+  `leave` or a `remove` skips neither that companion nor anyone whom that companion hasn't blocked.
 - Nobody is moved by a player who has blocked them, unless another member is visible, lists the same
   party and hasn't blocked them. Had the blocker been offline, some other member could have made a
   request that gave them the same list and mode, and a `party` line.
-- The outcome is the same for everyone else whether some other player is offline, is invisible or
-  has blocked the sender, if all else is equal.
-- A `publish` changes nobody else's list, and with `party=*` it keeps any that its player has.
+- The reply is the same whether some other player is offline, is invisible or has blocked the
+  sender. So are everyone else's lists, modes and `party` lines.
+- A `publish` changes nobody else's list, and with `party=*` it keeps the player's own.
 
-**Missing companions.** These are about the list that the hub gives for `missing`.
-- It has exactly the companions and reasons given above, in the order of the asker's own list. It's
-  refused only before the first `publish`, or once the connection has been replaced.
+**Missing companions.**
+- `missing` names exactly the companions described above, with those reasons. It's refused only
+  before the first `publish`, or once the connection has been replaced.
 - While it names anyone, none of the asker's friends has the answer `joinable`.
 - Nobody is `elsewhere` unless they're visible and have made the asker their friend.
-- It's the same whether some other player is offline, is invisible, has blocked the asker, or lists
-  another party and hasn't made the asker their friend, if all else is equal.
-- A connection asks only as its own player, and working out the reply changes neither the hub nor
-  anyone's saved contacts.
+- The reply is the same whether some other player is offline, is invisible, has blocked the asker,
+  or lists another party and hasn't made the asker their friend.
+- A connection asks only as its own player, and working out the reply changes nothing.
 
-**Notices.** These are about the list of notices that a connection takes from the hub.
-- No change is missed. The list has a notice for each friend whose answer isn't the one that the
-  connection was last given, and for nobody else, in order of name.
-- The list is the same whether some other player is offline, is invisible or has blocked the
-  watcher, if all else is equal. That goes for the notices about their companions too, whatever
-  they've published.
+**Notices.**
+- Each time a connection asks the hub for notices, it gets one for each friend whose answer differs
+  from the last that it was given, and for nobody else, in order of name.
+- A watcher's notices are the same whether some other player is offline, is invisible or has blocked
+  the watcher. That includes the notices about that player's companions.
 
 **Blocks and sign-in.**
-- Saving a change touches only what that player has said about that one other. A saved block is
-  removed by its own player's `unblock` and by no other request, and only `friend` makes a friend.
-- No change to the store turns a block into a friendship, or lifts one along with anything else.
-  The store also checks those two as it runs.
+- Saving a change touches only what that player has said about that one other. Only saving their
+  `unblock` removes their block, and only saving their `friend` makes a friend. That a connection
+  saves nothing but the change that was asked for is only tested.
+- No single change to the store turns a block into a friendship, or lifts one along with anything
+  else. The store also checks those two as it runs.
 - A change of contacts gets `ok` only if it was saved. The hub is given exactly the saved contacts
   at sign-in, and after each change that wasn't refused, even if the store failed.
 - The rules for contacts refuse to block another player only once there are 1,000 blocks, and never
-  refuse to unfriend or unblock one. The store can still fail, but `block` and `unfriend` may use
-  its reserve.
-- A connection signs in, publishes and saves only as the owner of the token that it gave. After a
-  request has waited its turn, it's carried out only if its connection is found not to have been
-  replaced. A `publish` gets `ok` only once the hub has that presence.
+  refuse to unfriend or unblock one. Saving can still fail, but `block` and `unfriend` may use space
+  that the store keeps in reserve.
+- A connection signs in, publishes and saves only as the owner of the token that it gave.
+- After a request has waited its turn, it's carried out only if a check finds that its connection
+  hasn't been replaced.
+- A `publish` gets `ok` only once the hub has that presence.
 
-The proofs are about calls that return, so they don't rule out a panic, as when memory runs short.
-They take the libraries' word for tables, the store and checking a token, and that changes to the
-hub happen whole and one at a time.
+**Where the proofs stop.**
+- Each rule that says "the same whether" compares two situations that differ in just that player.
+- **It isn't proved that who blocked whom stays secret after a `leave` or a `remove`, and it doesn't
+  always.** Who is skipped depends on who made each block, and later notices and `missing` show it.
+  A sender can use that to learn that one companion has blocked another (see REVIEWS.md).
+- The proofs don't rule out a panic, as when memory runs short. They take the libraries' word for
+  tables, the store and checking a token, and that changes to the hub happen whole and one at a
+  time.
 
 ## What's only tested
 - Parsing a line, carrying out each valid request, and writing out refusals, parties, missing
@@ -166,8 +174,8 @@ hub happen whole and one at a time.
   member is visible, lists that party and has no part in any block.
 - That a connection is woken for its news and keeps its own record of what it has sent, and that a
   player goes offline however their connection ends.
-- That no other reply gives away a block or an invisible player, and that an invisible player's
-  changes wake nobody else. How long a reply takes can differ (see NOTES.md).
+- That the replies to other requests give away no block or invisible player, and that an invisible
+  player's changes wake nobody else. How long a reply takes can differ (see NOTES.md).
 - That a confirmed block survives a crash, and an `unblock` on a connection that's being replaced.
 - That a change which is saved after its connection was stopped still reaches the hub.
 - That a replaced connection ends promptly, and that a change fits in its connection's memory.

@@ -647,17 +647,6 @@ test "a blocked companion is skipped if the third member is offline or invisible
   })
 }
 
-test "a blocked companion is skipped if the third member has blocked him too" {
-  with_server(() => {
-    gather_and_block([("ann", "bo"), ("cy", "bo")])
-    exchange("ann", "leave", [
-      ("ann", "ok\nparty ann squad\nnotice cy unavailable\nnotice di joinable"),
-      ("cy", "party bo,cy squad\nnotice ann unavailable"),
-      ("di", "notice ann joinable"),
-    ])
-  })
-}
-
 test "a blocked companion is skipped if the third member has blocked the sender" {
   with_server(() => {
     gather_and_block([("ann", "bo"), ("cy", "ann")])
@@ -672,14 +661,72 @@ test "a blocked companion is skipped if the third member has blocked the sender"
   })
 }
 
-test "two blocked companions are both moved, since each could have removed the sender" {
+// A test that calls this runs with the block made by each of the two in turn.
+fn either_way(one: Text, other: Text) -> (Text, Text) { each((one, other), (other, one)) }
+
+test "a player can't find out which of two companions blocked the other" {
   with_server(() => {
-    gather_and_block([("ann", "bo"), ("ann", "cy")])
+    gather_and_block([either_way("bo", "cy")])
+    exchange("ann", "block bo", [("ann", "ok"), ("bo", "notice ann offline")])
+    exchange("ann", "remove cy", [
+      ("ann", "ok\nparty ann,bo squad\nnotice cy unavailable"),
+      ("cy", "party cy squad\nnotice ann unavailable\nnotice di joinable"),
+      ("di", "notice cy joinable"),
+    ])
+    quietly("ann", "missing", "ok bo=elsewhere")
+  })
+}
+
+test "when a party of two splits, a friend outside can't tell who made the block" {
+  with_server(() => {
+    gather_and_block([either_way("ann", "bo")], size: 2)
+    for (sender, line) in [("ann", "leave"), ("bo", "remove ann")] {
+      exchange(sender, line, [
+        (sender, "ok\nparty {sender} squad\nnotice cy joinable\nnotice di joinable"),
+        ("cy", "notice {sender} joinable"),
+        ("di", "notice {sender} joinable"),
+      ])
+    }
+  })
+}
+
+test "a companion who has a block with both of the others is skipped" {
+  with_server(() => {
+    (blocker, blocked) = either_way("cy", "bo")
+    gather_and_block([either_way("ann", "bo"), (blocker, blocked)])
+    exchange("ann", "leave", [
+      ("ann", "ok\nparty ann squad\nnotice cy unavailable\nnotice di joinable"),
+      ("cy", "party bo,cy squad\nnotice ann unavailable"),
+      ("di", "notice ann joinable"),
+    ])
+    quietly("cy", "missing", if blocker == "cy" { "ok bo=elsewhere" } else { "ok bo=offline" })
+  })
+}
+
+test "if the leaver has a block with both companions, they have to remove her themselves" {
+  with_server(() => {
+    gather_and_block([either_way("ann", "bo"), either_way("ann", "cy")])
     exchange("ann", "leave", [
       ("ann", "ok\nparty ann squad\nnotice di joinable"),
-      ("bo", "party bo,cy squad\nnotice di joinable"),
+      ("di", "notice ann joinable"),
+    ])
+    exchange("bo", "remove ann", [
+      ("bo", "ok\nparty bo,cy squad\nnotice di joinable"),
       ("cy", "party bo,cy squad\nnotice di joinable"),
-      ("di", all_joinable),
+      ("di", "notice bo joinable\nnotice cy joinable"),
+    ])
+  })
+}
+
+test "nobody is skipped if a fourth member has no block" {
+  with_server(() => {
+    gather_and_block([either_way("ann", "bo"), either_way("cy", "bo")], size: 4)
+    stays = "party bo,cy,di squad"
+    exchange("ann", "leave", [
+      ("ann", "ok\nparty ann squad\nnotice cy unavailable\nnotice di unavailable"),
+      ("bo", stays),
+      ("cy", "{stays}\nnotice ann unavailable"),
+      ("di", "{stays}\nnotice ann unavailable"),
     ])
   })
 }

@@ -317,6 +317,44 @@ test "with a bystander, a split shows nobody who blocked whom" (troubles: Troubl
   }
 }
 
+// Bo has blocked Cy in one world, and Cy has blocked Bo in the other.
+fn opposite_blocks(start: World) -> (World, World) {
+  var one = copy start, other = copy start
+  one.play(:relate(:bo, :cy, :blocked))
+  other.play(:relate(:cy, :bo, :blocked))
+  (one, other)
+}
+
+// Takes a step in both of those worlds, and compares all that the other players can see.
+fn World.play_alike(edit self, edit other: World, step: Step) {
+  if step is :relate(:bo, :cy, _) | :relate(:cy, :bo, _) { return }  // The block has to last.
+  @play(step)
+  other.play(step)
+  for watcher in [Who.ann, :di, :eve].filter(who => @people[who].is_online) {
+    @expect_same_news(edit other, watcher)
+    expect @missing(watcher) == other.missing(watcher)
+  }
+}
+
+test "any party splits alike, whichever of two members made a block" (troubles: Troubles) {
+  members = [Who.bo, :cy, :ann, :di, :eve].first_items(each(2, 3, 4, 5))
+  others = troubles.filter(trouble => trouble is not :block(:bo, :cy) | :block(:cy, :bo))
+  starts = opposite_blocks(troubled_party(members, others))
+  for sender in members {
+    for leaver in members {
+      var one = copy starts.0, other = copy starts.1
+      one.play_alike(edit other, split(sender, leaver))
+    }
+  }
+}
+
+test "while a block lasts, nothing that anyone does shows the others who made it" (steps: Steps) {
+  members = [Who.bo, :cy, :ann, :di].first_items(each(0, 2, 3, 4))
+  starts = opposite_blocks(troubled_party(members, []))
+  var one = copy starts.0, other = copy starts.1
+  for step in steps { one.play_alike(edit other, step) }
+}
+
 // Whether a blocked companion is skipped depends on the other members, so it mustn't count Cy.
 test "a split doesn't show whether a member is invisible or offline" (troubles: Troubles) {
   members = Who.all.first_items(each(3, 4, 5))

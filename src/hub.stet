@@ -139,6 +139,20 @@ pub spec fn Hub.differs_only_in(self, other: Hub, player: Name) -> Bool {
   }
 }
 
+// The pair have a block in both hubs, which may differ in who made it and in nothing else. Unless
+// both of them have published, it doesn't matter what they've said about each other.
+pub spec fn Hub.differs_only_in_blocker(self, other: Hub, pair: (Name, Name)) -> Bool {
+  @keeps_apart(pair) and other.keeps_apart(pair) and every name: Name {
+    players.differ_only_between(@published(name), other.published(name), pair)
+  }
+}
+
+spec fn Hub.keeps_apart(self, pair: (Name, Name)) -> Bool {
+  one = @published(pair.0) else return true
+  other = @published(pair.1) else return true
+  one.has_block_with(other)
+}
+
 // Whether the player is offline, hasn't published, is invisible or has blocked the watcher.
 pub spec fn Hub.hides(self, player: Name, watcher: Name) -> Bool {
   session = @sessions.get(player) else return true
@@ -379,6 +393,16 @@ pub proof fn missing_looks_alike(a: Hub, b: Hub, player: Name, asker: Player) {
 
   prove every name: Name { a.true_absence(asker, name) == b.true_absence(asker, name) } by {
     prove name == player or identical(a.published(name), b.published(name))
+  }
+}
+
+// **Who blocked whom.** The same companions are missing for anyone else, whoever made a block.
+pub proof fn missing_hides_the_blocker(a: Hub, b: Hub, pair: (Name, Name), asker: Player) {
+  require a.differs_only_in_blocker(b, pair) and asker.name != pair.0 and asker.name != pair.1
+  claim a.true_missing(asker) == b.true_missing(asker)
+
+  prove every name: Name { a.true_absence(asker, name) == b.true_absence(asker, name) } by {
+    prove players.differ_only_between(a.published(name), b.published(name), pair)
   }
 }
 

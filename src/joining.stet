@@ -1,4 +1,5 @@
 // Decides whether one party could join another, and which reason may be shown if it can't.
+import ./names { Name }
 import ./players { Player }
 
 // What a watcher is told about a friend. It has no room for a name, or for a block.
@@ -115,4 +116,31 @@ pub fn admission(newcomers: [Player], hosts: [Player]) -> Answer {
   if not share_a_version(members) { return :version }
   if not share_a_map(members) { return :maps }
   :joinable
+}
+
+// ## Two situations that differ in who made a block
+
+pub spec fn are_alike(a: [Player], b: [Player], pair: (Name, Name)) -> Bool {
+  a.size == b.size and every i in 0..a.size { players.differ_only_between(a[i], b[i], pair) }
+}
+
+// What two players have said about each other only counts if both of them take part.
+pub proof fn same_verdict(
+  newcomers: ([Player], [Player]),
+  hosts: ([Player], [Player]),
+  pair: (Name, Name),
+) {
+  require are_alike(newcomers.0, newcomers.1, pair) and are_alike(hosts.0, hosts.1, pair)
+  require (every member in hosts.0 + newcomers.0 { member.name != pair.0 })
+    or (every member in hosts.0 + newcomers.0 { member.name != pair.1 })
+  claim verdict(newcomers.0, hosts.0) == verdict(newcomers.1, hosts.1)
+
+  a = hosts.0 + newcomers.0
+  b = hosts.1 + newcomers.1
+  prove are_alike(a, b, pair)
+  prove is_free_of_blocks(a) == is_free_of_blocks(b)
+  prove privacy_allows(newcomers.0, hosts.0) == privacy_allows(newcomers.1, hosts.1)
+  prove has_room(newcomers.0, hosts.0) == has_room(newcomers.1, hosts.1)
+  prove has_one_version(a) == has_one_version(b)
+  prove has_common_map(a) == has_common_map(b)
 }

@@ -33,3 +33,22 @@ pub data Player { name: Name, presence: Frozen<Presence>, contacts: Frozen<Conta
   where presence.party.has(name)
 
 pub fn Player.is_visible(self) -> Bool { @presence.privacy is not :invisible }
+
+// ## Words for the claims about blocks
+
+pub spec fn Player.has_block_with(self, other: Player) -> Bool {
+  @contacts.relations.get(other.name) == some(:blocked)
+    or other.contacts.relations.get(@name) == some(:blocked)
+}
+
+// These are one player in two situations, or none in both. All that may differ is what either of
+// the pair has said about the other.
+pub spec fn differ_only_between(a: Player?, b: Player?, pair: (Name, Name)) -> Bool {
+  one = a else return b is none
+  other = b else return false
+  one.name == other.name and identical(one.presence, other.presence) and every name: Name {
+    (one.name, name) == pair
+      or (name, one.name) == pair
+      or one.contacts.relations.get(name) == other.contacts.relations.get(name)
+  }
+}

@@ -1,14 +1,7 @@
 # Notes
 
 ## Open questions
-- **May `missing` say that a companion who hasn't made me their friend is `elsewhere`?** The ticket's
-  words say so, but today they're `offline`. Anyone can put any name on their list, so `elsewhere`
-  would let a stranger watch any player come and go, which would break rule 6. The cost is that a
-  friend's friend who wanders off looks as if they had dropped.
-- **May `missing` let a third member who has blocked a skipped companion guess the sender's block?**
-  Today it does. If Ann and Cy have both blocked Bo, and Ann leaves, Cy's `missing` names Bo. If Bo
-  had blocked Ann instead, it wouldn't. Cy would see the same if Bo had published another list. The
-  alternative is never to name someone whom I've blocked, though they're whom I'd want to remove.
+None.
 
 ## Rules that must always hold
 1. If a party is shown to me as joinable, my whole party fits in it, and we can all play together:
@@ -30,6 +23,8 @@
 11. A player whom I've blocked is never told of a change to the party that only I could have made.
 12. Asking who is `missing` changes nothing, and nobody else gets a line because I asked.
 13. While `missing` names anyone, none of my friends is `joinable` for me.
+14. While a block lasts, everyone but the two concerned gets the same lines, whichever of the two
+    made it.
 
 ## Other rules
 ### Parties
@@ -42,11 +37,12 @@
 - `join` gets `ok` exactly when the sender's answer for that friend is `joinable`. Their companions
   aren't asked, whatever their privacy.
 - `leave` and `remove` affect those on the sender's list who are signed in and list the same party,
-  visible or not, apart from any who are skipped, as README.md says. Each blocked companion is
-  judged separately, on the party as it was just before the request. The member who could have asked
-  may be the one who's being removed, or another whom the sender has blocked.
+  visible or not, apart from any who are skipped, as README.md says. Each companion is judged
+  separately, on the party as it was just before the request. The third member may be the one who's
+  being removed.
 - A skipped companion keeps their list, and gets no `party` line.
-- Blocking a companion doesn't stop them from removing me, since I have to seem offline to them.
+- A companion who has a block with me can still remove me. If I'm skipped, I keep my list, and the
+  others take me off theirs.
 - A player who was removed may join again at once, unless privacy or a block keeps them out.
 - Going offline, going invisible and blocking take nobody off a list.
 - A `party` line names every member, whether or not they're the reader's friend.
@@ -67,9 +63,8 @@
 ### How far secrets are kept
 - No notice sets a block apart from a privacy choice. But players who compare notes, or who try
   different companions, can guess that there is one.
-- Whether a companion whom I've blocked is skipped can depend on whether the third member has
-  blocked me. To that companion, it looks as if the third member had published another list, or had
-  asked for the change.
+- Whether a companion is skipped can depend on the third member's blocks. To that companion, it
+  looks as if the third member had published another list, or had asked for the change.
 - If I block a stranger and my friend's party turns `unavailable`, I learn that they're in it.
 - Invisibility covers the lines that are sent, and not their timing. A change takes a little longer
   when an invisible player has to be told of it.

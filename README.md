@@ -35,7 +35,7 @@ publishes a squad and then a solo game:
 | `hello TOKEN` | Signs in. It has to come first, and it ends that player's earlier connection. |
 | `publish party=… mode=… version=… maps=… privacy=…` | Replaces your presence. All five fields are needed. Until the first one, you seem offline and get no notices. |
 | `join NAME` | Joins your whole party to that friend's, if their answer is `joinable`. You and your companions take their mode. |
-| `leave`, `remove NAME` | Takes you, or any companion, out of your party. It affects those on your list who are signed in and list the same party, visible or not. One whom you've blocked may be skipped (see below). |
+| `leave`, `remove NAME` | Takes you, or any companion, out of your party. It affects those on your list who are signed in and list the same party, visible or not. One who has a block with you may be skipped (see below). |
 | `missing` | Lists your companions who aren't there with you, in order of name, as `ok bo=offline cy=elsewhere` (see below). |
 | `friend NAME`, `unfriend NAME` | Starts or stops watching a player, and letting them see you. You see each other once you've both said it. |
 | `block NAME`, `unblock NAME` | Starts or ends a block. A block also unfriends. |
@@ -63,17 +63,19 @@ Each player whose party is changed by a `join`, a `leave` or a `remove` gets `pa
 in `party ann,bo,cy squad`. It follows the sender's reply, comes before the notices that the change
 causes, and gives the player's party and mode as they are when it's sent.
 
-`leave` and `remove` skip a companion whom you've blocked only if no other member could have asked
-for the change, since you have to seem offline to that companion. Such a member is anyone on your
-list, apart from the two of you, who is visible, lists the same party, and has blocked neither.
+Two players *have a block* if either has blocked the other. `leave` and `remove` skip a companion
+who has a block with you, unless your list has a third member who is visible, lists the same party,
+and has no block with either of you. That's because a player has to seem offline to someone whom
+they've blocked, and nobody else may learn which of them made the block. One who is skipped keeps
+their list, and may have to `remove` the leaver themselves.
 
-**A skip can hint at the block.** A third member who is invisible, or has blocked you, may still be
-able to guess it, from seeing that companion left behind. So may a friend outside the party.
+**A skip can hint that there is a block,** to a member or a friend who sees that companion left
+behind. It doesn't show who made it.
 
-If one of those three is refused, nothing changes. It gets the first of these that applies:
-`error unpublished`, `error invisible` (if you are), `error yourself`, and then `error not_in_party`
-for `remove`, or `error ANSWER` for `join`. That's `offline` for anyone whom you haven't made your
-friend.
+If a `join`, a `leave` or a `remove` is refused, nothing changes. It gets the first of these that
+applies: `error unpublished`, `error invisible` (if you are), `error yourself`, and then
+`error not_in_party` for `remove`, or `error ANSWER` for `join`. That's `offline` for anyone whom
+you haven't made your friend.
 
 `missing` tells you whom to wait for or to `remove`. While it names anyone, none of your friends is
 `joinable`. It changes nothing, and its only refusal is `error unpublished`. It leaves out you, and
@@ -116,8 +118,8 @@ its results into lines, and sending them, is only tested.
   one's mode, they have one version and a map in common, and none of them has blocked another.
 - A request changes only the lists described above, and the newcomers' modes. Each player whose list
   changes is due a `party` line, with their latest party and mode. Nobody else becomes due one.
-- Say that a visible companion lists the sender's party, and neither has blocked the other. Then a
-  `leave` or a `remove` skips neither that companion nor anyone whom that companion hasn't blocked.
+- Say that a visible companion lists the sender's party, and has no block with the sender. Then a
+  `leave` or a `remove` skips neither that companion nor anyone who has no block with them.
 - Nobody is moved by a player who has blocked them, unless another member is visible, lists the same
   party and hasn't blocked them. Had the blocker been offline, some other member could have made a
   request that gave them the same list and mode, and a `party` line.
@@ -140,6 +142,11 @@ its results into lines, and sending them, is only tested.
 - A watcher's notices are the same whether some other player is offline, is invisible or has blocked
   the watcher. That includes the notices about that player's companions.
 
+**Who blocked whom.** Take two situations that differ only in which of two players made a block.
+- Everyone else gets the same notices in both, and the same reply to `missing`.
+- A `join`, `leave` or `remove`, whoever sends it, gets the same reply and makes the same `party`
+  lines due. Afterward, the two situations still differ only in who made the block.
+
 **Blocks and sign-in.**
 - Saving a change touches only what that player has said about that one other. Only saving their
   `unblock` removes their block, and only saving their `friend` makes a friend. That a connection
@@ -158,9 +165,8 @@ its results into lines, and sending them, is only tested.
 
 **Where the proofs stop.**
 - Each rule that says "the same whether" compares two situations that differ in just that player.
-- **It isn't proved that who blocked whom stays secret after a `leave` or a `remove`, and it doesn't
-  always.** Who is skipped depends on who made each block, and later notices and `missing` show it.
-  A sender can use that to learn that one companion has blocked another (see REVIEWS.md).
+- The rules about who blocked whom cover one request at a time. That whole histories look alike,
+  with their other requests and sign-ins, is only tested.
 - The proofs don't rule out a panic, as when memory runs short. They take the libraries' word for
   tables, the store and checking a token, and that changes to the hub happen whole and one at a
   time.
@@ -170,8 +176,6 @@ its results into lines, and sending them, is only tested.
   companions and notices as lines, in the right order.
 - That the reply to `missing` is in order of name, and follows the notices that agree with it.
 - What clients get when several ask to join at once.
-- That the lines after a `leave` or a `remove` are the same whichever way each block goes, if one
-  member is visible, lists that party and has no part in any block.
 - That a connection is woken for its news and keeps its own record of what it has sent, and that a
   player goes offline however their connection ends.
 - That the replies to other requests give away no block or invisible player, and that an invisible
@@ -183,7 +187,9 @@ its results into lines, and sending them, is only tested.
   saved files.
 
 Generated histories compare the hub's notices, and every line that the whole broker sends, with a
-separate model. Others compare a world where a player is invisible with one where she has left.
+separate model. Others compare a world where a player is invisible with one where she has left, and
+two worlds in which a block goes opposite ways.
+
 Scripts run the built broker at its limits, and (in slow/) with its memory and its store full, with
 1,000 mutual friends who come and go together, and with a party of 16 that 14,400 players watch.
 

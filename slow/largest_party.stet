@@ -2,7 +2,7 @@
 // checks that all of those are told. It needs 20,000 open files, and is run as short_of_memory.stet
 // is.
 import tasks
-import ../test/support/broker { name_of, sign_in, with_broker }
+import ../test/support/broker { Client, name_of, sign_in, with_broker }
 
 const members = 16
 const half = members / 2
@@ -19,6 +19,17 @@ fn presence_of(player: Int) -> Text {
   size = if player < members { half } else { 0 }
   party = List.filled_by(size, i => name_of(player - player % half + i)).join(",")
   "publish party={party} mode=raid version=1 maps=dust privacy=open"
+}
+
+// Sends requests, and checks that the fans of the members in `from..to` are each given the answer.
+fn step(edit clients: List<Client>, sender: Int, lines: [Text], answer: Str, from: Int, to: Int) {
+  began = Clock.monotonic()
+  clients[sender].request(lines)
+  Console.print("{lines[0]}: {Clock.monotonic() - began}")
+  for fan in members..players {
+    star = fan % members
+    if from <= star < to { clients[fan].await_line("notice {name_of(star)} {answer}") }
+  }
 }
 
 fn play() {
@@ -39,16 +50,12 @@ fn play() {
     (0, ["remove {name_of(1)}"], "joinable"),
     (1, ["join {name_of(1 + half)}"], "full"),
     (0, blocks, "unavailable"),
-    (0, ["leave"], "joinable"),  // The others stay together, though the leaver blocked them all.
   ]
-  for (sender, lines, answer) in steps {
-    began = Clock.monotonic()
-    clients[sender].request(lines)
-    Console.print("{lines[0]}: {Clock.monotonic() - began}")
-    for fan in members..players {
-      clients[fan].await_line("notice {name_of(fan % members)} {answer}")
-    }
-  }
+  for (sender, lines, answer) in steps { step(edit clients, sender, lines, answer, 0, members) }
+
+  // The leaver has blocked all the others, so they're skipped, and have to remove him themselves.
+  step(edit clients, 0, ["leave"], "joinable", 0, 1)
+  step(edit clients, 1, ["remove {name_of(0)}"], "joinable", 1, members)
 }
 
 fn main() { with_broker(players, "20G", () => play()) }

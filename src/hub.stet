@@ -150,7 +150,7 @@ pub spec fn Hub.differs_only_in_blocker(self, other: Hub, pair: (Name, Name)) ->
 spec fn Hub.keeps_apart(self, pair: (Name, Name)) -> Bool {
   one = @published(pair.0) else return true
   other = @published(pair.1) else return true
-  one.has_block_with(other)
+  players.have_a_block(one, other)
 }
 
 // Whether the player is offline, hasn't published, is invisible or has blocked the watcher.

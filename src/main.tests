@@ -647,20 +647,6 @@ test "a blocked companion is skipped if the third member is offline or invisible
   })
 }
 
-test "a blocked companion is skipped if the third member has blocked the sender" {
-  with_server(() => {
-    gather_and_block([("ann", "bo"), ("cy", "ann")])
-    exchange("ann", "leave", [
-      ("ann", "ok\nparty ann squad\nnotice di joinable"),
-      ("bo", "notice cy unavailable"),
-      ("cy", "party bo,cy squad\nnotice bo unavailable"),
-      ("di", "notice ann joinable"),
-    ])
-    expect send("bo", "remove ann")
-      == "ok\nparty bo,cy squad\nnotice cy together\nnotice di joinable"
-  })
-}
-
 // A test that calls this runs with the block made by each of the two in turn.
 fn either_way(one: Text, other: Text) -> (Text, Text) { each((one, other), (other, one)) }
 

@@ -107,12 +107,16 @@ pub fn join(edit people: Map<Who, Person>, asker: Who, friend: Who) -> Text {
   "ok"
 }
 
+fn have_a_block(people: Map<Who, Person>, one: Who, other: Who) -> Bool {
+  [(one, other), (other, one)].any(((by, on)) => people[by].relations.get(on) == some(:blocked))
+}
+
 fn is_skipped(people: Map<Who, Person>, asker: Who, companion: Who) -> Bool {
-  if people[asker].relations.get(companion) != some(:blocked) { return false }
+  if not have_a_block(people, asker, companion) { return false }
   for who in people[asker].party.difference(Set.of([asker, companion])) {
     member = people[who]
     if not member.is_visible() or member.party != people[asker].party { continue }
-    if [asker, companion].all(one => member.relations.get(one) != some(:blocked)) { return false }
+    if [asker, companion].all(one => not have_a_block(people, who, one)) { return false }
   }
 
   true

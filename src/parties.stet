@@ -100,21 +100,22 @@ fn Hub.take_out(edit self, edit tx: Tx, asker: Player, leaver: Name) {
   @move(edit tx, affected.filter(name => name == leaver), from: party, to: [leaver])
 }
 
-// The asker has to go on seeming offline to a companion whom they've blocked. So that companion is
-// left alone, unless another member could have asked for the change. A member who is invisible, or
-// has blocked either of the two, doesn't count, since they have to seem offline as well.
-fn Hub.must_skip(self, asker: Player, companion: Name) -> Bool {
-  claim result == @is_skipped(asker, companion)
+// A player has to go on seeming offline to a companion whom they've blocked. So that companion is
+// left alone, unless another member could have asked for the change. Everyone can see who was left,
+// so each block counts the same here whichever of its two players made it.
+fn Hub.must_skip(self, asker: Player, name: Name) -> Bool {
+  claim result == @is_skipped(asker, name)
 
   party = asker.presence.party
-  asker.contacts.has_blocked(companion) and not party.any(name => {
-    name != asker.name
-      and name != companion
-      and @player(name) is some(member)
+  companion = @player(name) else return false
+  asker.has_block_with(companion) and not party.any(other => {
+    other != asker.name
+      and other != name
+      and @player(other) is some(member)
       and member.is_visible()
       and member.presence.party == party
-      and not member.contacts.has_blocked(asker.name)
-      and not member.contacts.has_blocked(companion)
+      and not member.has_block_with(asker)
+      and not member.has_block_with(companion)
   })
 }
 
@@ -244,15 +245,19 @@ spec fn Hub.has_joined(self, was: Hub, asker: Player, friend: Name) -> Bool {
 }
 
 spec fn Hub.could_have_asked(self, member: Name, asker: Player, companion: Name) -> Bool {
+  third = @published(member) else return false
+  other = @published(companion) else return false
   member != asker.name
     and member != companion
-    and @lists(member, asker.presence.party)
-    and not @hides(member, asker.name)
-    and not @hides(member, companion)
+    and third.presence.privacy is not :invisible
+    and third.presence.party == asker.presence.party
+    and not players.have_a_block(third, asker)
+    and not players.have_a_block(third, other)
 }
 
 spec fn Hub.is_skipped(self, asker: Player, companion: Name) -> Bool {
-  asker.contacts.relations.get(companion) == some(:blocked)
+  @published(companion) is some(other)
+    and players.have_a_block(asker, other)
     and every member in asker.presence.party { not @could_have_asked(member, asker, companion) }
 }
 
@@ -289,7 +294,7 @@ spec fn PartyChange.leaver(self, asker: Name) -> Name? {
 }
 
 // Take any visible companion who has no block with the asker, either way. They, and each member
-// whom they haven't blocked, now list just their own side of the split. No other block shows.
+// who has no block with them, now list just their own side of the split. No other block shows.
 spec fn Hub.strands_nobody(self, was: Hub, asker: Name, leaver: Name) -> Bool {
   sender = was.published(asker) else return false
   party = sender.presence.party
@@ -298,7 +303,7 @@ spec fn Hub.strands_nobody(self, was: Hub, asker: Name, leaver: Name) -> Bool {
     is_on_good_terms = not was.hides(bystander, asker) and not was.hides(asker, bystander)
     if bystander != asker and was.lists(bystander, party) and is_on_good_terms {
       every member in party {
-        if was.lists(member, party) and not was.hides(bystander, member) {
+        if was.lists(member, party) and not was.keeps_apart((bystander, member)) {
           if member == leaver { @lists(member, [leaver]) } else { @lists(member, rest) }
         }
       }

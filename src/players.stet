@@ -34,11 +34,15 @@ pub data Player { name: Name, presence: Frozen<Presence>, contacts: Frozen<Conta
 
 pub fn Player.is_visible(self) -> Bool { @presence.privacy is not :invisible }
 
+pub fn Player.has_block_with(self, other: Player) -> Bool {
+  @contacts.has_blocked(other.name) or other.contacts.has_blocked(@name)
+}
+
 // ## Words for the claims about blocks
 
-pub spec fn Player.has_block_with(self, other: Player) -> Bool {
-  @contacts.relations.get(other.name) == some(:blocked)
-    or other.contacts.relations.get(@name) == some(:blocked)
+pub spec fn have_a_block(one: Player, other: Player) -> Bool {
+  one.contacts.relations.get(other.name) == some(:blocked)
+    or other.contacts.relations.get(one.name) == some(:blocked)
 }
 
 // These are one player in two situations, or none in both. All that may differ is what either of

@@ -112,7 +112,7 @@ pub spec fn Directory.agrees_with(self, viewer: Player) -> Bool {
 pub spec fn Directory.keeps_apart(self, viewer: Player, pair: (Name, Name)) -> Bool {
   one = @seen_by(viewer, pair.0) else return true
   other = @seen_by(viewer, pair.1) else return true
-  one.has_block_with(other)
+  players.have_a_block(one, other)
 }
 
 // If a join would bring the pair together, it's unavailable whoever made their block. If not, what

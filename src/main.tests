@@ -14,8 +14,11 @@ const arguments: List<Text> = ["--listen", "127.0.0.1:8090", "--tokens", "tokens
 
 fn hello(name: Str) -> Text { "hello the-secret-token-of-{name}" }
 
-fn with_server(scenario: fn()) {
-  tokens = Who.all.map(who => "{who.name} 0 the-secret-token-of-{who.name}\n").join("")
+fn fan_names(fans: Size) -> List<Text> { List.filled_by(fans, i => i.zero_pad(32)) }
+
+fn with_server(scenario: fn(), fans: Size = 0) {
+  names = Who.all.map(who => "{who.name}") + fan_names(fans)
+  tokens = names.map(name => "{name} 0 the-secret-token-of-{name}\n").join("")
   scenarios.run(
     main,
     settings: arguments.map(word => word[..]),
@@ -1332,6 +1335,89 @@ test "an unblock whose connection is stopped can't undo the new connection's blo
     if heard == "ok ann\nok" {
       expect send("phone", "{hello("ann")}\nblocks") == "ok ann\nok bo"
     }
+  })
+}
+
+// ## Silence
+
+// The fan changes their version four times a second, for that long.
+fn keep_changing(fan: Str, time: Duration) {
+  began = Clock.monotonic()
+  for turn in 1..=time.ms() / 250 {
+    _ = tasks.sleep(began + 250ms * turn - Clock.monotonic())
+    _ = write_bytes(fan, "{publish(version: "{1 + turn % 2}")}\n", 0s)
+  }
+}
+
+// Ann watches Bo, whose fans keep changing for that long while the scene runs.
+fn with_busy_friends(fans: Size, time: Duration, scene: fn()) {
+  names = fan_names(fans)
+  with_server(() => {
+    _ = tasks.map(names, name => arrive(name, ["bo"]))
+    arrive("bo", names + ["ann"])
+    arrive("ann", ["bo"])
+    _ = receive("bo")
+    _ = tasks.all(scene, () => tasks.map(names, name => keep_changing(name, time)))
+  }, fans)
+}
+
+// Ann keeps pinging for up to that long. Returns her next notice, and how long it took to come.
+fn next_notice(limit: Duration) -> (Text, Duration)? {
+  began = Clock.monotonic()
+  while Clock.monotonic() - began < limit {
+    heard = write_bytes_until("ann", "ping\n", 10s, reply => reply.bytes().contains("notice "))
+    if heard.bytes().utf8_lossy().lines().first_where(line => line != "ok") is some(line) {
+      return (line, Clock.monotonic() - began)
+    }
+  }
+
+  none
+}
+
+fn expect_offline_in_a_minute() {
+  expect next_notice(200s) is some(("notice bo offline", delay)) and 58s <= delay <= 62s
+}
+
+// Bo sends these bytes, and reads for that long or until he's cut off. Returns all but his notices.
+fn read_for(time: Duration, bytes: Str = "") -> Text {
+  heard = write_bytes_until("bo", bytes, time, _ => false).bytes().utf8_lossy()
+  heard.lines().filter(line => not line.starts_with("notice ")).join("\n")
+}
+
+test "a frozen player goes offline after a minute, however much he's being sent" {
+  with_busy_friends(each(0, 50, 100), 62s, () => {
+    _ = write_bytes("bo", "ping\n", 0s)
+    expect_offline_in_a_minute()
+  })
+}
+
+test "a player who reads and keeps pinging stays online" {
+  with_busy_friends(50, 100s, () => {
+    _ = tasks.all(
+      () => for _ in 0..5 { expect read_for(20s, "ping\n") == "ok" },
+      () => { expect next_notice(100s) is none },
+    )
+  })
+}
+
+test "requests that are waiting their turn aren't silence" {
+  with_busy_friends(50, 100s, () => {
+    requests = List.filled_by(400, i => "friend other-{i}\n").join("")
+    _ = tasks.all(
+      () => {
+        expect read_for(100s, requests) == "ok\n".repeat(400).trim_end()
+      },
+      () => { expect next_notice(100s) is none },
+    )
+  })
+}
+
+test "a player who only reads is told that he's idle after a minute" {
+  with_busy_friends(50, 62s, () => {
+    _ = tasks.all(
+      () => { expect read_for(62s, "ping\n") == "ok\nbye idle" },
+      () => expect_offline_in_a_minute(),
+    )
   })
 }
 

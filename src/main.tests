@@ -14,7 +14,7 @@ const arguments: List<Text> = ["--listen", "127.0.0.1:8090", "--tokens", "tokens
 
 fn hello(name: Str) -> Text { "hello the-secret-token-of-{name}" }
 
-fn fan_names(fans: Size) -> List<Text> { List.filled_by(fans, i => i.zero_pad(32)) }
+fn fan_names(fans: Size) -> List<Text> { List.filled_by(fans, i => "fan{i.zero_pad(29)}") }
 
 fn with_server(scenario: fn(), fans: Size = 0) {
   names = Who.all.map(who => "{who.name}") + fan_names(fans)
@@ -1417,6 +1417,64 @@ test "a player who only reads is told that he's idle after a minute" {
     _ = tasks.all(
       () => { expect read_for(62s, "ping\n") == "ok\nbye idle" },
       () => expect_offline_in_a_minute(),
+    )
+  })
+}
+
+// Requests that Bo sends together. Ann sees each publish, and 20 of the lists fill his connection.
+data Batch { lists: Size, publishes: Size } where lists <= 24 and 1 <= publishes <= 100
+type Pause = Int where 0 <= it <= 57
+type Batches = List<(Batch, Pause)> where it.size <= 2
+
+fn Batch.lines(self, edit is_open: Bool) -> Text {
+  var lines = ""
+  for i in 0..@publishes {
+    is_open = not is_open
+    lines.add("{publish(privacy: if is_open { "open" } else { "closed" })}\n")
+    if i == 0 { lines.add("blocks\n".repeat(@lists)) }
+  }
+
+  lines
+}
+
+fn count_replies(heard: [u8]) -> Int {
+  heard.split('\n').filter(line => line.starts_with("ok")).size
+}
+
+// Bo reads as he sends the earlier batches, with a pause after each. Then he sends the last.
+fn play_batches(earlier: Batches, last: Batch, keeps_reading: Bool) {
+  var is_open = true
+  for (batch, pause) in earlier {
+    size = batch.lists + batch.publishes
+    lines = batch.lines(edit is_open)
+    heard = write_bytes_until("bo", lines, 30s, reply => count_replies(reply.bytes()) == size)
+    expect count_replies(heard.bytes()) == size
+    expect read_for(1s * pause) == ""
+  }
+
+  lines = last.lines(edit is_open)
+  if keeps_reading {
+    heard = read_for(90s, lines)
+    expect count_replies(heard) == last.lists + last.publishes and heard.ends_with("\nbye idle")
+  } else {
+    _ = write_bytes("bo", lines, 0s)
+  }
+}
+
+test "anyone goes offline a minute after their last request" (earlier: Batches, last: Batch) {
+  set_time_limit(120s)
+  keeps_reading = each(false, true)
+  with_busy_friends(8, 75s * (earlier.size + 1), () => {
+    blocks = List.filled_by(100, i => "block {i.zero_pad(32)}\n").join("")
+    _ = write_bytes_until("bo", blocks, 30s, reply => count_replies(reply.bytes()) == 100)
+    _ = tasks.all(
+      () => play_batches(earlier, last, keeps_reading),
+      () => loop {
+        (notice, delay) = next_notice(70s) else panic("Bo is still online after 70 seconds")
+        if notice != "notice bo offline" { continue }
+        expect 58s <= delay <= 62s
+        break
+      },
     )
   })
 }

@@ -25,6 +25,7 @@ None.
 13. While `missing` names anyone, none of my friends is `joinable` for me.
 14. While a block lasts, everyone but the two concerned gets the same lines, whichever of the two
     made it.
+15. A player who has been silent for a minute goes offline, whatever they're being sent.
 
 ## Other rules
 ### Parties
@@ -77,6 +78,9 @@ None.
   bytes. A party has at most 16 members, and a mode 1 to 16 places.
 - The first line may be 1 KB, and has to begin within 10 seconds. Later ones may be 32 KB. No line
   may take more than 30 seconds to arrive.
+- The minute of silence starts at sign-in, and again as each request is carried out or refused. Part
+  of a line doesn't start it again. Nor does a request that hasn't been read, because its client is
+  too far behind with what it's being sent.
 - A `publish` that can't be accepted ends the connection, so that the old presence isn't left up.
 - Nobody is told that they've been made a friend, or blocked. Any valid name is accepted for either,
   whether or not there's such a player.

@@ -40,7 +40,7 @@ publishes a squad and then a solo game:
 | `friend NAME`, `unfriend NAME` | Starts or stops watching a player, and letting them see you. You see each other once you've both said it. |
 | `block NAME`, `unblock NAME` | Starts or ends a block. A block also unfriends. |
 | `friends`, `blocks` | Lists yours, as `ok NAME NAME …`. |
-| `ping` | Keeps the connection, which ends after a minute of silence. |
+| `ping` | Keeps the connection, which ends after a minute of silence (see below). |
 
 `party` lists your companions, and each of them has to list the same party. `party=*` keeps the
 party that you have now, and in a connection's first `publish` it means that you're alone. `privacy`
@@ -86,6 +86,10 @@ friends. The others get a reason:
 |-|-|
 | `elsewhere` | They're visible and have made you their friend, but list another party. |
 | `offline` | They're offline, haven't published or aren't a player. Or they have to seem so: they're invisible, have blocked you, or list another party and haven't made you their friend. It never says which. |
+
+You go offline a minute after the broker last carried out a request of yours, whatever you're being
+sent. A request that's waiting for its turn, or being saved, isn't silence. A client that has
+stopped reading may be ended after that minute even if it has sent more, and may not get `bye idle`.
 
 A change of friends or blocks may get `error yourself`, `error blocked_by_you`, `error too_many` or
 `error try_again`, and only the last may have been saved. Other trouble ends the connection with
@@ -178,6 +182,7 @@ its results into lines, and sending them, is only tested.
 - What clients get when several ask to join at once.
 - That a connection is woken for its news and keeps its own record of what it has sent, and that a
   player goes offline however their connection ends.
+- That a silent player goes offline after a minute, whether or not they read what they're sent.
 - That the replies to other requests give away no block or invisible player, and that an invisible
   player's changes wake nobody else. How long a reply takes can differ (see NOTES.md).
 - That a confirmed block survives a crash, and an `unblock` on a connection that's being replaced.
@@ -199,5 +204,5 @@ players, or who is missing from one. `hub` holds the sessions, with `marks` for 
 change may affect, and `board` drops those that turn out the same. `notices` joins the hub to a
 board, and has the proofs about what a watcher is told, whose lemmas are in src/proofs/. `parties`
 is the part of the hub that joins and splits parties. `contacts` and `saved` keep friends and
-blocks. `talk` runs a connection, with `protocol` and `publishing` to parse its lines and `pace` to
-slow a flood.
+blocks. `talk` runs a connection, with `protocol` and `publishing` to parse its lines, `pace` to
+slow a flood and `silence` to time a client that has gone quiet.

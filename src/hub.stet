@@ -19,7 +19,7 @@ const sign_ins = tasks.Notify.new()
 
 pub shared port Live = SharedState<Hub>
 
-// One connection's hold on a player's name. It's void once that player signs in again.
+// One connection's hold on a player's name. It's void once they sign out, or sign in again.
 pub type Login { pub readonly name: Name, id: Int }
 
 // A player who hasn't published yet seems to be offline, and gets no notices.
@@ -71,7 +71,7 @@ spec fn is_listing_of(listing: Player?, latest: Session?) -> Bool {
   }
 }
 
-// The connection's player has signed in on another one.
+// The connection's player has signed in on another one, or has been signed out.
 pub data Replaced {}
 
 fn Hub.visit_tables(edit self, edit visitor: Visitor) {
@@ -193,6 +193,7 @@ pub fn Hub.sign_out(edit self, edit tx: Tx, login: Login) {
   if not @is_current(login) { return }
   @set_session(edit tx, login.name, none)
   @stale.remove(login.name)
+  tx.wake_all(news_for(login.name))
 }
 
 pub fn Hub.publish(edit self, edit tx: Tx, login: Login, asked: Publication) {

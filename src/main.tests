@@ -1412,6 +1412,45 @@ test "requests that are waiting their turn aren't silence" {
   })
 }
 
+test "a save isn't silence, however long it takes" {
+  with_busy_friends(0, 0s, () => {
+    _ = tasks.all(
+      () => {
+        wait(50s)
+        set_disk_fault(:slow(40s))
+        expect write_bytes("bo", "block cy\n", 70s).bytes().is_empty()
+        expect write_bytes("bo", "", 200s).bytes() == "ok\n"
+        expect read_for(58s) == ""
+        expect read_for(4s) == "bye idle"
+      },
+      () => { expect next_notice(170s) is none },
+    )
+  })
+}
+
+test "half a line doesn't put off the end of the minute" {
+  with_busy_friends(1, 62s, () => {
+    _ = tasks.all(
+      () => {
+        expect read_for(45s, "ping\n") == "ok"
+        expect read_for(17s, "pi") == "bye idle"
+      },
+      () => expect_offline_in_a_minute(),
+    )
+  })
+}
+
+test "a frozen connection's minute doesn't run out on the one that replaced it" {
+  with_busy_friends(50, 62s, () => {
+    _ = write_bytes("bo", "ping\n", 0s)
+    expect next_notice(50s) is none
+    wait(each(9s, 10s, 10100ms, 11s))
+    expect send("laptop", "{hello("bo")}\n{publish()}").starts_with("ok bo\nok")
+    expect receive("ann").ends_with("notice bo joinable")
+    expect next_notice(50s) is none
+  })
+}
+
 test "a player who only reads is told that he's idle after a minute" {
   with_busy_friends(50, 62s, () => {
     _ = tasks.all(

@@ -18,16 +18,14 @@ import ./pace
 import ./protocol { BadLine, Request }
 import ./publishing { BadPresence }
 import ./saved
+import ./silence { Silence }
 
 const max_hello_size = 1024
 const max_line_size = 32 << 10
 const hello_timeout = 10s
 
-// A client that has crashed stays on its friends' lists for this long.
-const silence_timeout = 60s
-
-// A connection that has been replaced has this long to say so.
-const replaced_timeout = 1s
+// A connection that has been replaced, or signed out for its silence, has this long to say so.
+const goodbye_timeout = 1s
 
 pub const options: listener.Options = listener.Options {
   idle_timeout: hello_timeout,
@@ -87,7 +85,7 @@ pub fn handle_connection(
 
   if not config.has_memory_for_growth() { fail listener.EndReason.full }
   if not pace.may_sign_in(name) { return connection.send("bye try_later\n") }
-  connection.idle_timeout = silence_timeout
+  connection.idle_timeout = forever  // From here on, `Silence` keeps the time.
 
   // A line that can't be understood ends the connection. Otherwise friends would go on seeing a
   // presence that the player has tried to replace.
@@ -107,17 +105,27 @@ fn serve_player(edit connection: listener.Connection, name: Name, modes: Modes) 
 
   login = sign_in(name)
   _online = Online { login }
-  tasks.cancel_when(() => converse(edit connection, login, modes), () => wait_until_overdue(login))
+  with Silence = silence.start() {
+    tasks.cancel_when(
+      () => converse(edit connection, login, modes),
+      () => wait_until_overdue(login),
+    ) catch Replaced(replaced) {
+      if Silence.has_run_out() { fail listener.EndReason.idle }
+      fail replaced
+    }
+  }
 }
 
-// Returns once the connection has been replaced, and has had time to end by itself. It can't do
-// that if its client has stopped reading.
+// Returns once the connection has lost its player, and has had time to end by itself. It can't do
+// that if its client has stopped reading, so a silent player is signed out from here.
 fn wait_until_overdue(login: Login) {
-  _ = hub.sign_ins_of(login.name).wait_until(forever, () => not is_current(login))
+  if silence.wait_for_timeout(hub.sign_ins_of(login.name), () => is_current(login)) {
+    sign_out(login)
+  }
 
   // A save mustn't be canceled, since the store would then finish it out of turn.
   _ = slots.run_when_free(turn_of(login.name), () => 1, forever, () => {})
-  _ = tasks.sleep(replaced_timeout)
+  _ = tasks.sleep(goodbye_timeout)
 }
 
 fn converse(edit connection: listener.Connection, login: Login, modes: Modes) {
@@ -146,7 +154,9 @@ fn converse(edit connection: listener.Connection, login: Login, modes: Modes) {
     limit = pace.rate_of(request, has_published)
     pace.wait_for_turn(edit connection, limit, name, () => is_current(login))
     check_current(login)
+    Silence.pause()
     reply = respond(login, request)
+    Silence.restart()
 
     // The client mustn't be told that someone is missing while it still shows a friend as joinable.
     if request is :list_missing { send_notices(edit connection, login, edit shown) }

@@ -196,7 +196,8 @@ separate model. Others compare a world where a player is invisible with one wher
 two worlds in which a block goes opposite ways.
 
 Scripts run the built broker at its limits, and (in slow/) with its memory and its store full, with
-1,000 mutual friends who come and go together, and with a party of 16 that 14,400 players watch.
+1,000 mutual friends who come and go together, with a party of 16 that 14,400 players watch, and
+with clients that freeze while their friends keep changing.
 
 ## The code
 `joining` decides between two parties, and `directory` finds those parties among the visible

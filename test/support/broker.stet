@@ -56,7 +56,7 @@ pub fn sign_in(player: Int) -> Client { try_sign_in(player) else panic("the brok
 
 pub fn Client.send(edit self, lines: [Text]) { @connection.send("{lines.join("\n")}\n") }
 
-fn Client.read(edit self) -> Text { @connection.read_line(64 << 10).utf8_lossy() }
+pub fn Client.read(edit self) -> Text { @connection.read_line(64 << 10).utf8_lossy() }
 
 pub fn Client.await_line(edit self, wanted: Str) {
   line = @read()

@@ -15,6 +15,10 @@ The values above are their defaults. The tokens are read at startup, and their `
 There's no TLS, so put a TLS proxy in front of a broker that's reached over the Internet. Everyone's
 friends and blocks are also held in memory, and should fit in half of the limit, `STET_MEMORY`.
 
+That limit also allows just one connection for each MB, however little is in use. With
+`STET_MEMORY=1G`, the 1,025th gets `bye busy`, even if it's a player replacing their own connection.
+A low limit on open files may allow fewer.
+
 ## The protocol
 Each request is a line, and gets one line in reply. Notices and `party` lines can come between
 replies. Here Ann (`>` is what she sends) watches as Bo signs in, makes her his friend, and
@@ -45,7 +49,8 @@ publishes a squad and then a solo game:
 `party` lists your companions, and each of them has to list the same party. `party=*` keeps the
 party that you have now, and in a connection's first `publish` it means that you're alone. `privacy`
 says who may join a party that you're in: `open` (any friend of a member, with their companions),
-`friends` (only if every newcomer is your friend), `closed` or `invisible`.
+`friends` (only if every newcomer is your friend), `closed` or `invisible`. It doesn't stop a
+companion's `join` from taking you into a party of strangers, even if you're `closed`.
 
 A notice is `notice NAME ANSWER`, with the first of these that applies:
 
@@ -90,6 +95,9 @@ friends. The others get a reason:
 You go offline a minute after the broker last carried out a request of yours, whatever you're being
 sent. A request that's waiting for its turn, or being saved, isn't silence. A client that has
 stopped reading may be ended after that minute even if it has sent more, and may not get `bye idle`.
+
+Wait for a block's `ok` before you close the connection. A block that has had no reply by then may
+be lost, as may any other change of friends or blocks.
 
 A change of friends or blocks may get `error yourself`, `error blocked_by_you`, `error too_many` or
 `error try_again`, and only the last may have been saved. Other trouble ends the connection with

@@ -140,7 +140,7 @@ pub proof fn same_verdict(
   prove are_alike(a, b, pair)
   prove is_free_of_blocks(a) == is_free_of_blocks(b)
   prove privacy_allows(newcomers.0, hosts.0) == privacy_allows(newcomers.1, hosts.1)
-  prove has_room(newcomers.0, hosts.0) == has_room(newcomers.1, hosts.1)
+  prove has_room(newcomers.0, hosts.0) == has_room(newcomers.1, hosts.1)  // from sizes and modes
   prove has_one_version(a) == has_one_version(b)
   prove has_common_map(a) == has_common_map(b)
 }

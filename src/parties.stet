@@ -400,7 +400,6 @@ pub proof fn replies_hide_the_blocker(
   claim a.refusal(asker, change) == b.refusal(asker, change)
 
   answers_hide_the_blocker(a, b, pair, asker)
-  prove players.differ_only_between(a.published(asker), b.published(asker), pair)
 }
 
 // If it's carried out, everyone is due the same party line from both. The hubs still differ only in

@@ -134,8 +134,6 @@ pub proof fn direction_doesnt_matter(
   require (watchers.0.name, friend) != pair and (friend, watchers.0.name) != pair
   claim a.true_answer(watchers.0, friend) == b.true_answer(watchers.1, friend)
 
-  prove players.differ_only_between(a.listed(friend), b.listed(friend), pair)
-
   if a.listed(friend) is some(one) and b.listed(friend) is some(other) {
     members_are_alike(a, b, pair, watchers)
     members_are_alike(a, b, pair, (one, other))
@@ -143,7 +141,7 @@ pub proof fn direction_doesnt_matter(
       everyone = one.presence.party + watchers.0.presence.party
       if everyone.has(pair.0) and everyone.has(pair.1) {
         pair_spoils_the_join(a, pair, watchers.0, one)
-        pair_spoils_the_join(b, pair, watchers.1, other)
+        pair_spoils_the_join(b, pair, watchers.1, other)  // The same goes for the other direction.
       } else {
         joining.same_verdict(
           (a.members(watchers.0), b.members(watchers.1)),

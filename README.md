@@ -141,7 +141,7 @@ its results into lines, and sending them, is only tested.
 
 **Missing companions.**
 - `missing` names exactly the companions described above, with those reasons. It's refused only
-  before the first `publish`, or once the connection has been replaced.
+  before the first `publish`, or once the connection has been replaced or signed out.
 - While it names anyone, none of the asker's friends has the answer `joinable`.
 - Nobody is `elsewhere` unless they're visible and have made the asker their friend.
 - The reply is the same whether some other player is offline, is invisible, has blocked the asker,

@@ -64,8 +64,8 @@ None.
 ### How far secrets are kept
 - No notice sets a block apart from a privacy choice. But players who compare notes, or who try
   different companions, can guess that there is one.
-- Whether a companion is skipped can depend on the third member's blocks. To that companion, it
-  looks as if the third member had published another list, or had asked for the change.
+- Whether a companion is skipped can depend on the third member's blocks, so a skip can hint at
+  those too.
 - If I block a stranger and my friend's party turns `unavailable`, I learn that they're in it.
 - Invisibility covers the lines that are sent, and not their timing. A change takes a little longer
   when an invisible player has to be told of it.

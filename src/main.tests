@@ -4,19 +4,20 @@ import server/scenarios {
   checkpoint, close, power_loss, send_sigterm, set_disk_fault, start, wait, write_bytes,
   write_bytes_until,
 }
+import ./scenes/clients {
+  arrive, exchange, gather, hello, players, publish, quietly, receive, send, send_and_listen,
+  settle, sign_in, time_flood,
+}
 import ./contacts { Action, Relation }
 import ./model { Group, Look, Person, Told, Who }
 
 with scenarios
 
-const players: List<Text> = ["ann", "bo", "cy", "di"]
 const arguments: List<Text> = ["--listen", "127.0.0.1:8090", "--tokens", "tokens"]
 
-fn hello(name: Str) -> Text { "hello the-secret-token-of-{name}" }
+pub fn fan_names(fans: Size) -> List<Text> { List.filled_by(fans, i => "fan{i.zero_pad(29)}") }
 
-fn fan_names(fans: Size) -> List<Text> { List.filled_by(fans, i => "fan{i.zero_pad(29)}") }
-
-fn with_server(scenario: fn(), fans: Size = 0) {
+pub fn with_server(scenario: fn(), fans: Size = 0) {
   names = Who.all.map(who => "{who.name}") + fan_names(fans)
   tokens = names.map(name => "{name} 0 the-secret-token-of-{name}\n").join("")
   scenarios.run(
@@ -25,36 +26,6 @@ fn with_server(scenario: fn(), fans: Size = 0) {
     files: [("tokens", tokens)],
     scenario,
   )
-}
-
-// Sends a line on the named connection, which stays open, and returns the lines that then arrive.
-fn send(connection: Str, line: Str) -> Text {
-  write_bytes(connection, "{line}\n", 5s).bytes().utf8_lossy().trim_end()
-}
-
-// Returns the lines that have arrived without being asked for.
-fn receive(connection: Str) -> Text {
-  write_bytes(connection, "", 200ms).bytes().utf8_lossy().trim_end()
-}
-
-// Signs a player in, on a connection that has their name.
-fn sign_in(name: Str) { expect send(name, hello(name)) == "ok {name}" }
-
-fn publish(
-  party: Str = "",
-  mode: Str = "squad",
-  version: Str = "1",
-  maps: Str = "dust",
-  privacy: Str = "open",
-) -> Text {
-  "publish party={party} mode={mode} version={version} maps={maps} privacy={privacy}"
-}
-
-// Signs a player in, makes their friends and publishes. Their own first notices are discarded.
-fn arrive(name: Str, friends: List<Text>, presence: Text = publish()) {
-  sign_in(name)
-  for friend in friends { expect send(name, "friend {friend}") == "ok" }
-  expect send(name, presence).starts_with("ok")
 }
 
 // ## Connections
@@ -360,29 +331,6 @@ test "however a player's connection ends, they go offline" {
 }
 
 // ## Parties
-
-// Ann, Bo, Cy and Di arrive as each other's friends, and read their notices. Those who aren't given
-// a line publish the usual one.
-fn gather(lines: List<(Text, Text)> = []) {
-  chosen = Map.of_pairs(lines)
-  for name in players {
-    arrive(name, players.filter(other => other != name), chosen.get(name) else publish())
-  }
-
-  for name in players { _ = receive(name) }
-}
-
-// Sends a request, and checks all that each player then gets. One who isn't listed gets nothing.
-fn exchange(sender: Str, line: Str, heard: List<(Text, Text)>) {
-  expected = Map.of_pairs(heard)
-  expect send(sender, line) == expected[sender]
-  for name in players {
-    if name != sender { expect receive(name) == (expected.get(name) else "") }
-  }
-}
-
-// Sends a request that gets a reply, and causes no other line.
-fn quietly(sender: Str, line: Str, reply: Str) { exchange(sender, line, [(sender, reply)]) }
 
 test "a star keeps a player's party, and changes the rest of their presence" {
   with_server(() => {
@@ -722,12 +670,6 @@ test "nobody is skipped if a fourth member has no block" {
 
 // ## Missing companions
 
-// Sends a request that should succeed, and has everyone who is listed read their lines.
-fn settle(sender: Str, line: Str, readers: List<Text> = players) {
-  expect send(sender, line).lines().has("ok")
-  for name in readers { _ = receive(name) }
-}
-
 test "nobody is missing from a player who is alone, or whose party is all there" {
   with_server(() => {
     gather()
@@ -862,11 +804,6 @@ test "the asker's own privacy and contacts make no difference to who is missing"
 }
 
 // ## Races and failures
-
-// Sends a line, and returns all that arrives until the connection is quiet.
-fn send_and_listen(connection: Str, line: Str) -> Text {
-  "{send(connection, line)}\n{receive(connection)}".trim_end()
-}
 
 test "when two ask for the last place at once, just one gets it" {
   with_server(() => {
@@ -1033,16 +970,6 @@ test "a slow save doesn't hold back the reply before it" {
     set_disk_fault(:slow(10s))
     expect send("ann", "{hello("ann")}\nfriend bo") == "ok ann"
   })
-}
-
-// Sends a request many times over, and returns how many milliseconds it takes to get every reply.
-fn time_flood(connection: Str, line: Str, count: Size, each_reply: Str = "ok") -> Int {
-  since = checkpoint()
-  replies = "{each_reply}\n".repeat(count)
-  flood = "{line}\n".repeat(count)
-  reply = write_bytes_until(connection, flood, 30s, reply => reply.bytes().size >= replies.size)
-  expect reply.bytes() == replies
-  checkpoint().at - since.at
 }
 
 test "a flood of changes is slowed to five a second, and none is dropped" {

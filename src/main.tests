@@ -5,8 +5,8 @@ import server/scenarios {
   write_bytes_until,
 }
 import ./scenes/clients {
-  arrive, exchange, gather, hello, players, publish, quietly, receive, send, send_and_listen,
-  settle, sign_in, time_flood,
+  arrive, count_replies, exchange, fill_connection, gather, hello, make_long_list_of_blocks,
+  players, publish, quietly, receive, send, send_and_listen, settle, sign_in, time_flood,
 }
 import ./contacts { Action, Relation }
 import ./model { Group, Look, Person, Told, Who }
@@ -521,15 +521,17 @@ test "a companion who lists another party isn't moved, but hears when it becomes
 fn gather_and_block(blocks: List<(Text, Text)>, size: Size = 3) {
   members = players.first_items(size)
   gather(members.map(name => (name, publish(party: members.join(",")))))
-  for (blocker, blocked) in blocks { expect send(blocker, "block {blocked}").lines().has("ok") }
-  for name in players { _ = receive(name) }
+  for (blocker, blocked) in blocks { settle(blocker, "block {blocked}") }
 }
+
+// A test that calls this runs with the block made by each of the two in turn.
+fn either_way(one: Text, other: Text) -> (Text, Text) { each((one, other), (other, one)) }
 
 const all_joinable = "notice ann joinable\nnotice bo joinable\nnotice cy joinable"
 
 test "a leave looks the same whoever made the block, and the others stay together" {
   with_server(() => {
-    gather_and_block([each(("ann", "bo"), ("bo", "ann"))])
+    gather_and_block([either_way("ann", "bo")])
     exchange("ann", "leave", [
       ("ann", "ok\nparty ann squad\nnotice cy unavailable\nnotice di joinable"),
       ("bo", "party bo,cy squad\nnotice di joinable"),
@@ -563,7 +565,7 @@ test "a player who is removed by his blocker hears what he would if she had drop
 
 test "removing someone else looks the same whoever made the block" {
   with_server(() => {
-    gather_and_block([each(("ann", "bo"), ("bo", "ann"))], size: 4)
+    gather_and_block([either_way("ann", "bo")], size: 4)
     stays = "party ann,bo,cy squad\nnotice di unavailable"
     exchange("ann", "remove di", [
       ("ann", "ok\n{stays}"),
@@ -597,9 +599,6 @@ test "a blocked companion is skipped if the third member is offline or invisible
     }
   })
 }
-
-// A test that calls this runs with the block made by each of the two in turn.
-fn either_way(one: Text, other: Text) -> (Text, Text) { each((one, other), (other, one)) }
 
 test "a player can't find out which of two companions blocked the other" {
   with_server(() => {
@@ -1049,10 +1048,7 @@ test "a watcher who stops reading holds nobody up, and then skips to the latest 
     arrive("ann", ["bo"])
     expect receive("bo") == "notice ann joinable"
 
-    // The replies to these fill her connection, since she reads none of them.
-    blocks = List.filled_by(100, i => "block {i.zero_pad(32)}\n").join("")
-    _ = write_bytes_until("ann", blocks, 30s, reply => reply.bytes().size >= 300)
-    _ = write_bytes("ann", "blocks\n".repeat(100), 0s)
+    fill_connection("ann")
 
     for line in [publish(mode: "solo"), publish(version: "2"), publish(maps: "port")] {
       expect send("bo", line).starts_with("ok")
@@ -1066,9 +1062,7 @@ test "a watcher who stops reading holds nobody up, and then skips to the latest 
 test "a player who stops reading can be moved, and is then told only their latest party" {
   with_server(() => {
     gather()
-    blocks = List.filled_by(100, i => "block {i.zero_pad(32)}\n").join("")
-    _ = write_bytes_until("ann", blocks, 30s, reply => reply.bytes().size >= 300)
-    _ = write_bytes("ann", "blocks\n".repeat(100), 0s)
+    fill_connection("ann")
 
     for (name, line) in [("bo", "join ann"), ("cy", "join ann"), ("cy", "remove bo")] {
       expect send(name, line).starts_with("ok")
@@ -1096,8 +1090,7 @@ test "an unblock that's waiting its turn is dropped when its connection is repla
 test "whatever a player's old connections were waiting for, they don't pile up" {
   with_server(() => {
     sign_in("ann")
-    blocks = List.filled_by(100, i => "block {i.zero_pad(32)}\n").join("")
-    _ = write_bytes_until("ann", blocks, 30s, reply => reply.bytes().size >= 300)
+    make_long_list_of_blocks("ann")
 
     // These leave them waiting to sign in, for a turn, and for a client that doesn't read.
     (flood, devices) = each(
@@ -1403,10 +1396,6 @@ fn Batch.lines(self, edit is_open: Bool) -> Text {
   lines
 }
 
-fn count_replies(heard: [u8]) -> Int {
-  heard.split('\n').filter(line => line.starts_with("ok")).size
-}
-
 // Bo reads as he sends the earlier batches, with a pause after each. Then he sends the last.
 fn play_batches(earlier: Batches, last: Batch, keeps_reading: Bool) {
   var is_open = true
@@ -1431,8 +1420,7 @@ test "anyone goes offline a minute after their last request" (earlier: Batches, 
   set_time_limit(120s)
   keeps_reading = each(false, true)
   with_busy_friends(8, 75s * (earlier.size + 1), () => {
-    blocks = List.filled_by(100, i => "block {i.zero_pad(32)}\n").join("")
-    _ = write_bytes_until("bo", blocks, 30s, reply => count_replies(reply.bytes()) == 100)
+    make_long_list_of_blocks("bo")
     _ = tasks.all(
       () => play_batches(earlier, last, keeps_reading),
       () => loop {

@@ -82,3 +82,23 @@ pub fn exchange(sender: Str, line: Str, heard: List<(Text, Text)>) {
 
 // Sends a request that gets a reply, and causes no other line.
 pub fn quietly(sender: Str, line: Str, reply: Str) { exchange(sender, line, [(sender, reply)]) }
+
+// ## Filling a connection
+
+pub fn count_replies(heard: [u8]) -> Int {
+  heard.split('\n').filter(line => line.starts_with("ok")).size
+}
+
+// The broker's sends only wait once 64 KB is unread. With these 100 blocks, each reply to `blocks`
+// is over 3 KB, so 20 of those fill the connection of a client that doesn't read them.
+pub fn make_long_list_of_blocks(connection: Str) {
+  blocks = List.filled_by(100, i => "block {i.zero_pad(32)}\n").join("")
+  heard = write_bytes_until(connection, blocks, 30s, reply => count_replies(reply.bytes()) == 100)
+  expect count_replies(heard.bytes()) == 100
+}
+
+// Leaves the broker waiting to send on this connection, until its client next reads.
+pub fn fill_connection(connection: Str) {
+  make_long_list_of_blocks(connection)
+  _ = write_bytes(connection, "blocks\n".repeat(100), 0s)
+}

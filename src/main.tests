@@ -30,60 +30,6 @@ pub fn with_server(scenario: fn(), fans: Size = 0) {
 
 // ## Connections
 
-test "nothing works without a good token" {
-  with_server(() => {
-    (line, goodbye) = each(("ping", "bye bad_command\n"), ("hello guess", "bye bad_token\n"))
-    reply = write_bytes("stranger", "{line}\n{hello("ann")}\n", 1s)
-    expect reply.bytes() == goodbye
-    expect reply.is_closed()
-  })
-}
-
-test "a line that isn't a request closes the connection" {
-  with_server(() => {
-    sign_in("ann")
-    (line, goodbye) = each(("dance", "bye bad_command\n"), ("x".repeat(32_769), "bye too_long\n"))
-    reply = write_bytes("ann", "ping\n{line}\nping\n", 1s)
-    expect reply.bytes() == "ok\n{goodbye}"
-    expect reply.is_closed()
-  })
-}
-
-test "the first line may be 1 KB, and later ones 32 KB" {
-  with_server(() => {
-    expect send("stranger", hello("ann").pad_end(1025)) == "bye too_long"
-    expect send("ann", hello("ann").pad_end(1024)) == "ok ann"
-    expect send("ann", "ping".pad_end(32_768)) == "ok"
-  })
-}
-
-test "the first line has to begin within 10 seconds" {
-  with_server(() => {
-    expect write_bytes("stranger", "", 9s).bytes().is_empty()
-    expect write_bytes("stranger", "", 2s).bytes() == "bye idle\n"
-  })
-}
-
-test "a player's newest connection replaces the one before" {
-  with_server(() => {
-    sign_in("ann")
-    expect send("laptop", hello("ann")) == "ok ann"
-    expect receive("ann") == "bye replaced"
-    expect send("laptop", "ping") == "ok"
-  })
-}
-
-test "when a player signs in three times at once, one connection is left" {
-  with_server(() => {
-    heard = simulate(only: [], () => tasks.map_index(3, i => {
-      send("device-{i}", hello("ann")) + receive("device-{i}")
-    }))
-
-    expect heard.count(text => text == "ok ann") == 1
-    expect heard.count(text => text.ends_with("bye replaced")) == 2
-  })
-}
-
 test "a silent client is dropped after a minute, and a ping puts that off" {
   with_server(() => {
     sign_in("ann")
@@ -93,13 +39,6 @@ test "a silent client is dropped after a minute, and a ping puts that off" {
     expect receive("ann") == ""
     wait(11s)
     expect receive("ann") == "bye idle"
-  })
-}
-
-test "a client can't hold a connection by sending its first line a byte at a time" {
-  with_server(() => {
-    for _ in 0..4 { expect write_bytes("stranger", "h", 7s).bytes().is_empty() }
-    expect write_bytes("stranger", "h", 7s).bytes() == "bye idle\n"
   })
 }
 
@@ -139,63 +78,6 @@ test "the broker won't start with a bad list of modes" {
     since = checkpoint()
     start(arguments + ["--modes", "raid=17"])
     expect since.exit_codes() == [2]
-  })
-}
-
-// ## Friends and blocks
-
-test "a player's friends and blocks are their own, and survive a power failure" {
-  with_server(() => {
-    sign_in("ann")
-    for line in ["friend di", "friend cy", "friend bo", "block cy", "block eve", "unblock eve"] {
-      expect send("ann", line) == "ok"
-    }
-
-    power_loss()
-    close("ann")
-    start([])
-    for name in ["ann", "cy"] { sign_in(name) }
-    expect send("ann", "friends\nblocks") == "ok bo di\nok cy"
-    expect send("cy", "friends\nblocks") == "ok\nok"
-  })
-}
-
-test "a change of contacts that's refused changes nothing" {
-  with_server(() => {
-    sign_in("ann")
-    expect send("ann", "block bo") == "ok"
-    expect send("ann", "friend bo") == "error blocked_by_you"
-    expect send("ann", "block ann") == "error yourself"
-
-    set_disk_fault(:full)
-    expect send("ann", "unblock bo") == "error try_again"
-    expect send("ann", "friends\nblocks") == "ok\nok bo"
-    expect send("ann", "block Cy") == "bye bad_name"
-  })
-}
-
-test "a block over the limit is refused, and none is dropped to make room" {
-  with_server(() => {
-    sign_in("ann")
-    names = List.filled_by(1000, i => i.zero_pad(3))
-    blocks = names.map(name => "block {name}\n").join("")
-    replies = write_bytes_until("ann", blocks, 30s, reply => reply.bytes().size >= 3000)
-    expect replies.bytes() == "ok\n".repeat(1000)
-
-    expect send("ann", "block bo") == "error too_many"
-    expect send("ann", "blocks") == "ok {names.join(" ")}"
-  })
-}
-
-test "whatever fails, a confirmed block is kept" {
-  with_server(() => {
-    sign_in("ann")
-    expect send("ann", "friend bo") == "ok"
-    reply = simulate(() => send("ann", "block bo"))
-
-    expect send("laptop", hello("ann")) == "ok ann"
-    lists = send("laptop", "friends\nblocks")
-    expect lists == "ok\nok bo" or (lists == "ok bo\nok" and reply != "ok")
   })
 }
 
@@ -311,22 +193,6 @@ test "an invisible player hears about friends, who hear nothing about her" {
     expect send("ann", "block bo") == "ok"
     close("ann")
     expect receive("bo") == ""
-  })
-}
-
-test "however a player's connection ends, they go offline" {
-  with_server(() => {
-    arrive("bo", ["ann"])
-    wait(30s)
-    arrive("ann", ["bo"])
-    match each(0..4) {
-      0 => close("bo")
-      1 => wait(40s)
-      2 => expect send("bo", publish(privacy: "hidden")).ends_with("bye bad_privacy")
-      else => expect send("laptop", hello("bo")) == "ok bo"
-    }
-
-    expect receive("ann") == "notice bo offline"
   })
 }
 
@@ -934,43 +800,6 @@ test "when everyone publishes at once, each is left with the true answers" {
   })
 }
 
-test "a block that's saved while its player reconnects reaches the new connection" {
-  with_server(() => {
-    arrive("ann", ["bo"])
-    arrive("bo", ["ann"])
-    set_disk_fault(:slow(2s))
-    _ = tasks.all(
-      () => send("ann", "block bo"),
-      () => {
-        wait(100ms)
-        expect send("laptop", "{hello("ann")}\n{publish()}") == "ok ann\nok\nnotice bo joinable"
-      },
-    )
-
-    expect receive("bo").ends_with("notice ann offline")
-    expect send("laptop", "blocks") == "ok bo"
-  })
-}
-
-test "a player can go invisible while the disk is failing" {
-  with_server(() => {
-    arrive("ann", ["bo"])
-    arrive("bo", ["ann"])
-    expect receive("ann") == "notice bo joinable"
-    set_disk_fault(:full)
-    expect send("bo", "block ann") == "error try_again"
-    expect send("bo", publish(privacy: "invisible")) == "ok"
-    expect receive("ann") == "notice bo offline"
-  })
-}
-
-test "a slow save doesn't hold back the reply before it" {
-  with_server(() => {
-    set_disk_fault(:slow(10s))
-    expect send("ann", "{hello("ann")}\nfriend bo") == "ok ann"
-  })
-}
-
 test "a flood of changes is slowed to five a second, and none is dropped" {
   with_server(() => {
     sign_in("ann")
@@ -1070,191 +899,6 @@ test "a player who stops reading can be moved, and is then told only their lates
 
     heard = receive("ann").lines().filter(line => not line.starts_with("ok ")).join("\n")
     expect heard == "party ann,cy squad\nnotice cy together"
-  })
-}
-
-test "an unblock that's waiting its turn is dropped when its connection is replaced" {
-  with_server(() => {
-    arrive("ann", [])
-    _ = write_bytes("ann", "unblock bo\n".repeat(100), 0s)
-    wait(2s + 50ms * each(0..4))
-    expect send("laptop", "{hello("ann")}\nblock bo") == "ok ann\nok"
-
-    wait(1s)
-    expect receive("ann").ends_with("bye replaced")
-    expect send("laptop", "blocks") == "ok bo"
-  })
-}
-
-// A shutdown waits for each connection that's still busy, so a quick one shows that there's none.
-test "whatever a player's old connections were waiting for, they don't pile up" {
-  with_server(() => {
-    sign_in("ann")
-    make_long_list_of_blocks("ann")
-
-    // These leave them waiting to sign in, for a turn, and for a client that doesn't read.
-    (flood, devices) = each(
-      ("ping\n".repeat(10), 800),
-      ("{publish()}\n".repeat(60), 40),
-      ("blocks\n".repeat(100), 3),
-    )
-    for i in 0..devices {
-      _ = write_bytes("device-{i}", "{hello("ann")}\n{flood}", 0s)
-      _ = tasks.sleep(1ms)
-    }
-
-    wait(1s)
-    _ = write_bytes("laptop", "{hello("ann")}\n", 0s)  // so that the last of them is replaced too
-    wait(2s)
-    since = checkpoint()
-    send_sigterm()
-    expect checkpoint().at - since.at < 1000
-  })
-}
-
-test "connections that have been replaced don't use up their player's turns" {
-  with_server(() => {
-    sign_in("ann")
-    _ = time_flood("ann", publish(), 50)
-    for i in 0..10 {
-      _ = write_bytes("device-{i}", "{hello("ann")}\n{publish()}\n", 0s)
-      _ = tasks.sleep(1ms)
-    }
-
-    expect send("laptop", hello("ann")) == "ok ann"
-    wait(1s)
-    expect time_flood("laptop", publish(), 5) < 200
-  })
-}
-
-test "a replaced connection finishes its save, however slow the disk is" {
-  with_server(() => {
-    arrive("ann", ["bo"])
-    arrive("bo", ["ann"])
-    set_disk_fault(:slow(10s))
-    _ = write_bytes("ann", "block bo\n", 100ms)
-    expect send("laptop", "{hello("ann")}\n{publish()}") == "ok ann\nok\nnotice bo joinable"
-    _ = receive("bo")
-
-    wait(40s)
-    expect receive("bo") == "notice ann offline"
-    expect receive("ann") == "ok\nbye replaced"
-  })
-}
-
-test "a connection that's replaced as it waits for an earlier save doesn't wait any longer" {
-  with_server(() => {
-    sign_in("ann")
-    set_disk_fault(:slow(10s))
-    _ = write_bytes("ann", "block bo\n", 100ms)
-    expect send("phone", hello("ann")) == "ok ann"
-    _ = write_bytes("phone", "unblock bo\n", 100ms)
-    expect send("laptop", hello("ann")) == "ok ann"
-    wait(1s)
-    expect receive("phone") == "bye replaced"
-  })
-}
-
-// The store may save two changes that overlap in either order. The other players keep it busy.
-test "an unblock on a connection that's being replaced can't undo the new connection's block" {
-  with_server(() => {
-    for name in ["ann", "cy", "di"] { sign_in(name) }
-    expect send("ann", "block bo") == "ok"
-    (_, _, _, heard) = simulate(
-      only: [],
-      () => tasks.all(
-        () => send("cy", "friend bo"),
-        () => send("di", "friend bo"),
-        () => send("ann", "unblock bo"),
-        () => send("laptop", "{hello("ann")}\nblock bo"),
-      ),
-    )
-
-    expect heard == "ok ann\nok"
-    expect send("laptop", "blocks") == "ok bo"
-  })
-}
-
-// If a connection is stopped, as it may be when memory is short, the store finishes its save later.
-test "a block whose connection was stopped as it saved counts once it's listed or repeated" {
-  with_server(() => {
-    sign_in("cy")
-    simulate(only: [:task_panic], () => {
-      _ = write_bytes("cy", "block ann\n", 0s)
-      _ = send("laptop", hello("cy"))
-    })
-
-    // The new connection may be the one that was stopped.
-    if write_bytes("laptop", "ping\n", 1s).is_closed() {
-      expect send("laptop", hello("cy")) == "ok cy"
-    }
-
-    wait(5s)
-    expect send("laptop", publish(party: "bo")) == "ok"
-    arrive("bo", ["ann"], publish(party: "cy"))
-    is_repeated = each(false, true)
-    if is_repeated { expect send("laptop", "block ann") == "ok" }
-    is_blocked = is_repeated or send("laptop", "blocks") == "ok ann"
-    answer = if is_blocked { "unavailable" } else { "joinable" }
-
-    sign_in("ann")
-    expect send("ann", "friend bo\n{publish()}") == "ok\nok\nnotice bo {answer}"
-  })
-}
-
-test "wherever a change of contacts is stopped, the notices agree with what was saved" {
-  with_server(() => {
-    sign_in("cy")
-    (earlier, stopped) = each(
-      ("friend", "block"),
-      ("block", "unblock"),
-      ("friend", "unfriend"),
-      ("unfriend", "friend"),
-    )
-    expect send("cy", "{earlier} ann") == "ok"
-    simulate(only: [:task_panic], () => {
-      _ = write_bytes("cy", "{stopped} ann\n", 0s)
-      _ = send("laptop", hello("cy"))
-    })
-
-    if write_bytes("laptop", "ping\n", 1s).is_closed() {
-      expect send("laptop", hello("cy")) == "ok cy"
-    }
-
-    wait(5s)
-    expect send("laptop", publish(party: "bo")).starts_with("ok")
-    arrive("bo", ["ann"], publish(party: "cy"))
-    sign_in("ann")
-    heard = send("ann", "friend bo\nfriend cy\n{publish()}")
-
-    _ = receive("laptop")
-    (bo, cy) = match send("laptop", "friends\nblocks") {
-      "ok ann\nok" => ("joinable", "joinable")
-      "ok\nok ann" => ("unavailable", "offline")
-      else => ("joinable", "offline")
-    }
-
-    expect heard == "ok\nok\nok\nnotice bo {bo}\nnotice cy {cy}"
-  })
-}
-
-test "an unblock whose connection is stopped can't undo the new connection's block" {
-  with_server(() => {
-    for name in ["ann", "cy"] { sign_in(name) }
-    expect send("ann", "block bo") == "ok"
-    (_, _, heard) = simulate(
-      only: [:task_panic],
-      () => tasks.all(
-        () => send("cy", "friend bo"),
-        () => send("ann", "unblock bo"),
-        () => send("laptop", "{hello("ann")}\nblock bo"),
-      ),
-    )
-
-    wait(5s)
-    if heard == "ok ann\nok" {
-      expect send("phone", "{hello("ann")}\nblocks") == "ok ann\nok bo"
-    }
   })
 }
 

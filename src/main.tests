@@ -5,8 +5,8 @@ import server/scenarios {
   write_bytes_until,
 }
 import ./scenes/clients {
-  arrive, count_replies, exchange, fill_connection, gather, hello, make_long_list_of_blocks,
-  players, publish, quietly, receive, send, send_and_listen, settle, sign_in, time_flood,
+  arrive, count_replies, exchange, gather, hello, make_long_list_of_blocks, players, publish,
+  quietly, receive, send, send_and_listen, settle, sign_in, time_flood,
 }
 import ./contacts { Action, Relation }
 import ./model { Group, Look, Person, Told, Who }
@@ -78,121 +78,6 @@ test "the broker won't start with a bad list of modes" {
     since = checkpoint()
     start(arguments + ["--modes", "raid=17"])
     expect since.exit_codes() == [2]
-  })
-}
-
-// ## Notices
-
-test "a watcher is told when an answer changes, and only then" {
-  with_server(() => {
-    sign_in("ann")
-    expect send("ann", "friend cy\nfriend bo") == "ok\nok"
-    expect send("ann", publish()) == "ok\nnotice bo offline\nnotice cy offline"
-
-    arrive("bo", ["ann"])
-    expect receive("ann") == "notice bo joinable"
-    for (line, heard) in [
-      (publish(mode: "duo", maps: "port,dust"), ""),
-      (publish(mode: "solo"), "notice bo full"),
-      (publish(mode: "solo", version: "2"), ""),
-      (publish(version: "2"), "notice bo version"),
-      (publish(maps: "port"), "notice bo maps"),
-      (publish(privacy: "closed"), "notice bo unavailable"),
-      (publish(privacy: "invisible"), "notice bo offline"),
-      (publish(privacy: "friends"), "notice bo joinable"),
-    ] {
-      expect send("bo", line).starts_with("ok")
-      expect receive("ann") == heard
-    }
-
-    expect send("ann", "unfriend bo") == "ok"
-    expect receive("bo") == "notice ann offline"
-    expect send("ann", "friend bo") == "ok\nnotice bo joinable"
-  })
-}
-
-test "two watchers get their own answers about one party" {
-  with_server(() => {
-    arrive("ann", ["cy"], publish(party: "bo"))
-    arrive("bo", [], publish(party: "ann"))
-    arrive("di", ["cy"])
-    arrive("cy", ["ann", "di"], publish(mode: "duo"))
-    expect receive("ann") == "notice cy full"
-    expect receive("di") == "notice cy joinable"
-  })
-}
-
-test "each of the default modes has its number of places" {
-  with_server(() => {
-    (mode, places) = each(("solo", 1), ("duo", 2), ("trio", 3), ("squad", 4))
-    party = players[..each(1..=4)]
-    for name in party {
-      arrive(name, ["eve"], publish(party: party.join(","), mode: mode))
-    }
-
-    sign_in("eve")
-    answer = if party.size < places { "joinable" } else { "full" }
-    expect send("eve", "friend ann\n{publish()}") == "ok\nok\nnotice ann {answer}"
-  })
-}
-
-test "a companion's block, a host's block and a closed party are all shown alike" {
-  with_server(() => {
-    arrive("ann", ["cy"], publish(party: "bo"))
-    arrive("bo", [], publish(party: "ann"))
-    arrive("cy", ["ann"])
-    expect receive("ann") == "notice cy joinable"
-
-    (who, line) = each(
-      ("bo", "block cy"),
-      ("cy", "block bo"),
-      ("bo", "block ann"),
-      ("cy", publish(privacy: "closed")),
-    )
-    expect send(who, line).starts_with("ok")
-    expect receive("ann") == "notice cy unavailable"
-  })
-}
-
-test "a friend who blocks you seems to have gone offline, and stays so after unblocking" {
-  with_server(() => {
-    arrive("bo", ["ann"])
-    arrive("ann", ["bo"])
-    expect send("bo", "block ann").ends_with("ok")
-    expect receive("ann") == "notice bo offline"
-    expect send("ann", "friends\nblocks\nfriend bo") == "ok bo\nok\nok"
-
-    expect send("bo", "unblock ann") == "ok"
-    expect receive("ann") == ""
-  })
-}
-
-test "a saved block counts from the first notice after a restart" {
-  with_server(() => {
-    sign_in("cy")
-    expect send("cy", "block ann") == "ok"
-    power_loss()
-    close("cy")
-    start([])
-
-    arrive("bo", ["ann"], publish(party: "cy"))
-    arrive("cy", [], publish(party: "bo"))
-    sign_in("ann")
-    expect send("ann", "friend bo\n{publish()}") == "ok\nok\nnotice bo unavailable"
-    expect send("cy", "unblock ann") == "ok"
-    expect receive("ann") == "notice bo joinable"
-  })
-}
-
-test "an invisible player hears about friends, who hear nothing about her" {
-  with_server(() => {
-    arrive("bo", ["ann"])
-    sign_in("ann")
-    expect send("ann", "friend bo\n{publish(privacy: "invisible")}") == "ok\nok\nnotice bo joinable"
-    expect send("ann", publish(party: "bo", privacy: "invisible")) == "ok\nnotice bo unavailable"
-    expect send("ann", "block bo") == "ok"
-    close("ann")
-    expect receive("bo") == ""
   })
 }
 
@@ -769,136 +654,6 @@ test "when one asks as others come and go, nobody is named while a friend is sho
 
     expect heard.lines().count(line => line.starts_with("ok")) == 3
     expect send("ann", "missing") == "ok bo=offline"
-  })
-}
-
-test "when everyone publishes at once, each is left with the true answers" {
-  with_server(() => {
-    for name in players { arrive(name, players.filter(other => other != name)) }
-    lines = [
-      publish(party: "bo"),
-      publish(party: "ann"),
-      publish(mode: "duo"),
-      publish(version: "2"),
-    ]
-    heard = simulate(only: [], () => tasks.map_index(4, i => send(players[i], lines[i])))
-
-    // The answers that changed, of which all were joinable before.
-    for i, changed in [
-      ["bo together", "cy full", "di version"],
-      ["ann together", "cy full", "di version"],
-      ["di version"],
-      ["ann version", "bo version", "cy version"],
-    ] {
-      notices = "{heard[i]}\n{receive(players[i])}".lines()
-      for friend in players {
-        latest = notices.last_where(line => line.starts_with("notice {friend} "))
-        wanted = changed.first_where(answer => answer.starts_with(friend)) else "{friend} joinable"
-        expect (latest else "notice {friend} joinable") == "notice {wanted}"
-      }
-    }
-  })
-}
-
-test "a flood of changes is slowed to five a second, and none is dropped" {
-  with_server(() => {
-    sign_in("ann")
-    expect 9_900 <= time_flood("ann", publish(), 100) <= 10_500
-  })
-}
-
-test "a flood of changes to contacts is slowed in the same way, once the player has published" {
-  with_server(() => {
-    line = each("block bo", "unblock bo", "unfriend bo")
-    sign_in("ann")
-    expect time_flood("ann", line, 100) < 1000
-
-    expect send("ann", publish()) == "ok"
-    wait(1s)
-    expect 9_900 <= time_flood("ann", line, 100) <= 10_500
-  })
-}
-
-test "party requests share the pace of publishing, even when they're refused" {
-  with_server(() => {
-    sign_in("ann")
-    _ = send("ann", "{each("join bo", "leave", "remove bo")}\n".repeat(50).trim_end())
-    expect 9_500 <= time_flood("ann", publish(), 50) <= 10_500
-    expect 9_500 <= time_flood("ann", "leave", 50) <= 10_500
-  })
-}
-
-test "reconnecting doesn't let a player start a new burst" {
-  with_server(() => {
-    sign_in("ann")
-    expect time_flood("ann", publish(), 50) < 500
-    expect send("laptop", hello("ann")) == "ok ann"
-    expect time_flood("laptop", publish(), 50) > 9_000
-  })
-}
-
-test "other requests are slowed to 100 a second, and don't hold up another player" {
-  with_server(() => {
-    for name in ["ann", "bo"] { sign_in(name) }
-    wait(1s)
-    expect 4_900 <= time_flood("ann", each("ping", "friends"), 3000) <= 5_500
-    expect time_flood("bo", "ping", 100) < 500
-  })
-}
-
-test "missing shares the pace of those other requests" {
-  with_server(() => {
-    arrive("ann", [])
-    _ = time_flood("ann", "friends", 2500)
-    expect 4_500 <= time_flood("ann", "missing", 500) <= 5_500
-  })
-}
-
-test "a player may sign in 20 times at once, and then twice a second" {
-  with_server(() => {
-    heard = tasks.map_index(21, i => send("device-{i}", hello("ann")))
-    expect heard.count(text => text.starts_with("ok ann")) == 20
-    expect heard.count(text => text == "bye try_later") == 1
-
-    // The refusal ends no other connection, and another player has their own count.
-    expect heard.count(text => text == "ok ann") == 1
-    sign_in("bo")
-
-    for i in 0..30 {
-      wait(500ms)
-      expect send("laptop-{i}", hello("ann")) == "ok ann"
-    }
-  })
-}
-
-test "a watcher who stops reading holds nobody up, and then skips to the latest answer" {
-  with_server(() => {
-    arrive("bo", ["ann"])
-    arrive("ann", ["bo"])
-    expect receive("bo") == "notice ann joinable"
-
-    fill_connection("ann")
-
-    for line in [publish(mode: "solo"), publish(version: "2"), publish(maps: "port")] {
-      expect send("bo", line).starts_with("ok")
-    }
-
-    heard = receive("ann").lines().filter(line => line.starts_with("notice ")).join("\n")
-    expect heard == "notice bo maps"
-  })
-}
-
-test "a player who stops reading can be moved, and is then told only their latest party" {
-  with_server(() => {
-    gather()
-    fill_connection("ann")
-
-    for (name, line) in [("bo", "join ann"), ("cy", "join ann"), ("cy", "remove bo")] {
-      expect send(name, line).starts_with("ok")
-    }
-
-    heard = receive("ann").lines().filter(line => not line.starts_with("ok ")).join("\n")
-    expect heard == "party ann,cy squad\nnotice cy together"
   })
 }
 

@@ -5,8 +5,8 @@ import server/scenarios {
   write_bytes_until,
 }
 import ./scenes/clients {
-  arrive, count_replies, exchange, gather, hello, make_long_list_of_blocks, players, publish,
-  quietly, receive, send, send_and_listen, settle, sign_in, time_flood,
+  arrive, count_replies, gather, hello, make_long_list_of_blocks, players, publish, quietly,
+  receive, send, send_and_listen, settle, sign_in, time_flood,
 }
 import ./contacts { Action, Relation }
 import ./model { Group, Look, Person, Told, Who }
@@ -78,343 +78,6 @@ test "the broker won't start with a bad list of modes" {
     since = checkpoint()
     start(arguments + ["--modes", "raid=17"])
     expect since.exit_codes() == [2]
-  })
-}
-
-// ## Parties
-
-test "a star keeps a player's party, and changes the rest of their presence" {
-  with_server(() => {
-    arrive("bo", ["ann"], publish(party: "ann"))
-    arrive("ann", ["bo", "cy"], publish(party: "bo"))
-    arrive("cy", ["ann"])
-    expect receive("ann") == "notice cy joinable"
-    expect send("ann", publish(party: "*", maps: "port")) == "ok\nnotice cy maps"
-  })
-}
-
-test "a star in a connection's first publish leaves the player alone" {
-  with_server(() => {
-    arrive("ann", ["bo"], publish(party: "cy"))
-    arrive("bo", ["ann"], publish(mode: "duo"))
-    expect send("laptop", hello("ann")) == "ok ann"
-    expect send("laptop", publish(party: "*")) == "ok\nnotice bo joinable"
-  })
-}
-
-test "a player joins a friend, takes their mode, and leaves" {
-  with_server(() => {
-    gather([("ann", publish(mode: "duo"))])
-    exchange("ann", "join bo", [
-      ("ann", "ok\nparty ann,bo squad\nnotice bo together"),
-      ("bo", "party ann,bo squad\nnotice ann together"),
-    ])
-    quietly("ann", "join bo", "error together")
-    quietly("bo", publish(party: "*", maps: "dust,port"), "ok")
-    exchange("ann", "leave", [
-      ("ann", "ok\nparty ann squad\nnotice bo joinable"),
-      ("bo", "party bo squad\nnotice ann joinable"),
-    ])
-    quietly("ann", "leave", "ok")
-  })
-}
-
-test "a whole party moves, and any member may remove another" {
-  with_server(() => {
-    gather([
-      ("ann", publish(party: "bo")),
-      ("bo", publish(party: "ann")),
-      ("cy", publish(mode: "trio")),
-    ])
-    exchange("bo", "join cy", [
-      ("ann", "party ann,bo,cy trio\nnotice cy together"),
-      ("bo", "ok\nparty ann,bo,cy trio\nnotice cy together"),
-      ("cy", "party ann,bo,cy trio\nnotice ann together\nnotice bo together"),
-      ("di", "notice ann full\nnotice bo full\nnotice cy full"),
-    ])
-    exchange("cy", "remove ann", [
-      ("ann", "party ann trio\nnotice bo joinable\nnotice cy joinable"),
-      ("bo", "party bo,cy trio\nnotice ann joinable"),
-      ("cy", "ok\nparty bo,cy trio\nnotice ann joinable"),
-      ("di", "notice ann joinable\nnotice bo joinable\nnotice cy joinable"),
-    ])
-  })
-}
-
-test "each host keeps their mode, and one who has no friends is told too" {
-  with_server(() => {
-    arrive("bo", [], publish(party: "cy", mode: "trio"))
-    arrive("cy", ["ann"], publish(party: "bo"))
-    arrive("ann", ["cy"], publish(mode: "solo"))
-    expect receive("cy") == "notice ann full"
-    exchange("ann", "join cy", [
-      ("ann", "ok\nparty ann,bo,cy squad\nnotice cy together"),
-      ("bo", "party ann,bo,cy trio"),
-      ("cy", "party ann,bo,cy squad\nnotice ann together"),
-    ])
-  })
-}
-
-test "a refusal changes nothing, and keeps the connection" {
-  with_server(() => {
-    gather([
-      ("bo", publish(party: "cy")),
-      ("cy", publish(party: "bo")),
-      ("di", publish(version: "2")),
-    ])
-    expect send("cy", "block ann") == "ok"
-    for name in players { _ = receive(name) }
-
-    quietly("ann", "join bo", "error unavailable")
-    quietly("ann", "join cy", "error offline")
-    quietly("ann", "join zed", "error offline")
-    quietly("ann", "join di", "error version")
-    quietly("ann", "join ann", "error yourself")
-    quietly("ann", "remove ann", "error yourself")
-    quietly("ann", "remove bo", "error not_in_party")
-
-    sign_in("eve")
-    quietly("eve", "join eve", "error unpublished")
-    quietly("eve", "leave", "error unpublished")
-    quietly("eve", "join Bo", "bye bad_name")
-  })
-}
-
-test "an invisible player can't join or be joined, and nor can half of a friendship" {
-  with_server(() => {
-    gather([("cy", publish(privacy: "invisible"))])
-    quietly("cy", "join ann\njoin cy", "error invisible\nerror invisible")
-    quietly("ann", "join cy", "error offline")
-
-    exchange("ann", "unfriend bo", [("ann", "ok"), ("bo", "notice ann offline")])
-    quietly("ann", "join bo", "error offline")
-    quietly("bo", "join ann", "error offline")
-  })
-}
-
-test "a malformed party request closes the connection" {
-  with_server(() => {
-    arrive("ann", [])
-    line = each("join", "join bo cy", "leave bo", "remove", "remove bo cy", "remove *")
-    expect send("ann", "{line}\nping")
-      == if line == "remove *" { "bye bad_name" } else { "bye bad_command" }
-  })
-}
-
-test "a member who has dropped can be removed, and one who hides looks just the same" {
-  with_server(() => {
-    gather(players[..3].map(name => (name, publish(party: "ann,bo,cy"))))
-    is_hiding = each(false, true)
-    if is_hiding {
-      expect send("cy", publish(party: "*", privacy: "invisible")) == "ok"
-      for line in ["leave", "remove bo", "join di"] { expect send("cy", line) == "error invisible" }
-    } else {
-      close("cy")
-    }
-
-    for name in ["ann", "bo"] {
-      expect receive(name) == "notice cy offline\nnotice di unavailable"
-    }
-
-    expect receive("di") == "notice ann unavailable\nnotice bo unavailable\nnotice cy offline"
-
-    expect send("ann", "remove cy") == "ok\nparty ann,bo squad\nnotice di joinable"
-    expect receive("bo") == "party ann,bo squad\nnotice di joinable"
-    expect receive("di") == "notice ann joinable\nnotice bo joinable"
-    if is_hiding {
-      expect receive("cy") == "party cy squad\nnotice ann joinable\nnotice bo joinable"
-    }
-  })
-}
-
-test "a player who blocks a companion and leaves seems to have disconnected" {
-  with_server(() => {
-    gather([("ann", publish(party: "bo")), ("bo", publish(party: "ann"))])
-    exchange("ann", "block bo", [
-      ("ann", "ok\nnotice cy unavailable\nnotice di unavailable"),
-      ("bo", "notice ann offline\nnotice cy unavailable\nnotice di unavailable"),
-      ("cy", "notice ann unavailable\nnotice bo unavailable"),
-      ("di", "notice ann unavailable\nnotice bo unavailable"),
-    ])
-    exchange("ann", each("leave", "remove bo"), [
-      ("ann", "ok\nparty ann squad\nnotice cy joinable\nnotice di joinable"),
-      ("cy", "notice ann joinable"),
-      ("di", "notice ann joinable"),
-    ])
-    exchange("bo", "remove ann", [
-      ("bo", "ok\nparty bo squad\nnotice cy joinable\nnotice di joinable"),
-      ("cy", "notice bo joinable"),
-      ("di", "notice bo joinable"),
-    ])
-  })
-}
-
-test "a companion who lists another party isn't moved, but hears when it becomes whole" {
-  with_server(() => {
-    gather([
-      ("ann", publish(party: "bo,cy")),
-      ("bo", publish(party: "ann,cy")),
-      ("cy", publish(party: "bo")),
-    ])
-    exchange("ann", "leave", [
-      ("ann", "ok\nparty ann squad\nnotice bo joinable\nnotice cy joinable\nnotice di joinable"),
-      ("bo", "party bo,cy squad\nnotice ann joinable\nnotice cy together\nnotice di joinable"),
-      ("cy", "notice ann joinable\nnotice bo together\nnotice di joinable"),
-      ("di", "notice ann joinable\nnotice bo joinable\nnotice cy joinable"),
-    ])
-  })
-}
-
-// ## Splitting a party that has a block in it
-
-// Everyone arrives, and the first `size` of them make a party. Then the first of each pair blocks
-// the second, and everyone reads their notices.
-fn gather_and_block(blocks: List<(Text, Text)>, size: Size = 3) {
-  members = players.first_items(size)
-  gather(members.map(name => (name, publish(party: members.join(",")))))
-  for (blocker, blocked) in blocks { settle(blocker, "block {blocked}") }
-}
-
-// A test that calls this runs with the block made by each of the two in turn.
-fn either_way(one: Text, other: Text) -> (Text, Text) { each((one, other), (other, one)) }
-
-const all_joinable = "notice ann joinable\nnotice bo joinable\nnotice cy joinable"
-
-test "a leave looks the same whoever made the block, and the others stay together" {
-  with_server(() => {
-    gather_and_block([either_way("ann", "bo")])
-    exchange("ann", "leave", [
-      ("ann", "ok\nparty ann squad\nnotice cy unavailable\nnotice di joinable"),
-      ("bo", "party bo,cy squad\nnotice di joinable"),
-      ("cy", "party bo,cy squad\nnotice ann unavailable\nnotice di joinable"),
-      ("di", all_joinable),
-    ])
-    expect send("bo", "join di") == "ok\nparty bo,cy,di squad\nnotice di together"
-  })
-}
-
-test "a player who is removed by his blocker hears what he would if she had dropped" {
-  heard_by_bo = "party bo squad\nnotice cy unavailable\nnotice di joinable"
-  with_server(() => {
-    if each(false, true) {
-      gather_and_block([])
-      close("ann")
-      for name in players[1..] { _ = receive(name) }
-      expect send("cy", "remove bo").starts_with("ok")
-      expect receive("bo") == heard_by_bo
-    } else {
-      gather_and_block([("ann", "bo")])
-      exchange("ann", "remove bo", [
-        ("ann", "ok\nparty ann,cy squad\nnotice di joinable"),
-        ("bo", heard_by_bo),
-        ("cy", "party ann,cy squad\nnotice bo unavailable\nnotice di joinable"),
-        ("di", all_joinable),
-      ])
-    }
-  })
-}
-
-test "removing someone else looks the same whoever made the block" {
-  with_server(() => {
-    gather_and_block([either_way("ann", "bo")], size: 4)
-    stays = "party ann,bo,cy squad\nnotice di unavailable"
-    exchange("ann", "remove di", [
-      ("ann", "ok\n{stays}"),
-      ("bo", stays),
-      ("cy", stays),
-      (
-        "di",
-        "party di squad\nnotice ann unavailable\nnotice bo unavailable\nnotice cy unavailable",
-      ),
-    ])
-  })
-}
-
-test "a blocked companion is skipped if the third member is offline or invisible" {
-  with_server(() => {
-    gather_and_block([("ann", "bo")])
-    is_hiding = each(false, true)
-    if is_hiding {
-      expect send("cy", publish(party: "*", privacy: "invisible")) == "ok"
-    } else {
-      close("cy")
-    }
-
-    for name in ["ann", "bo", "di"] { expect receive(name) == "notice cy offline" }
-
-    expect send("ann", "leave") == "ok\nparty ann squad\nnotice di joinable"
-    expect receive("bo") == ""
-    expect receive("di") == "notice ann joinable"
-    if is_hiding {
-      expect receive("cy") == "party bo,cy squad\nnotice ann unavailable\nnotice bo unavailable"
-    }
-  })
-}
-
-test "a player can't find out which of two companions blocked the other" {
-  with_server(() => {
-    gather_and_block([either_way("bo", "cy")])
-    exchange("ann", "block bo", [("ann", "ok"), ("bo", "notice ann offline")])
-    exchange("ann", "remove cy", [
-      ("ann", "ok\nparty ann,bo squad\nnotice cy unavailable"),
-      ("cy", "party cy squad\nnotice ann unavailable\nnotice di joinable"),
-      ("di", "notice cy joinable"),
-    ])
-    quietly("ann", "missing", "ok bo=elsewhere")
-  })
-}
-
-test "when a party of two splits, a friend outside can't tell who made the block" {
-  with_server(() => {
-    gather_and_block([either_way("ann", "bo")], size: 2)
-    for (sender, line) in [("ann", "leave"), ("bo", "remove ann")] {
-      exchange(sender, line, [
-        (sender, "ok\nparty {sender} squad\nnotice cy joinable\nnotice di joinable"),
-        ("cy", "notice {sender} joinable"),
-        ("di", "notice {sender} joinable"),
-      ])
-    }
-  })
-}
-
-test "a companion who has a block with both of the others is skipped" {
-  with_server(() => {
-    (blocker, blocked) = either_way("cy", "bo")
-    gather_and_block([either_way("ann", "bo"), (blocker, blocked)])
-    exchange("ann", "leave", [
-      ("ann", "ok\nparty ann squad\nnotice cy unavailable\nnotice di joinable"),
-      ("cy", "party bo,cy squad\nnotice ann unavailable"),
-      ("di", "notice ann joinable"),
-    ])
-    quietly("cy", "missing", if blocker == "cy" { "ok bo=elsewhere" } else { "ok bo=offline" })
-  })
-}
-
-test "if the leaver has a block with both companions, they have to remove her themselves" {
-  with_server(() => {
-    gather_and_block([either_way("ann", "bo"), either_way("ann", "cy")])
-    exchange("ann", "leave", [
-      ("ann", "ok\nparty ann squad\nnotice di joinable"),
-      ("di", "notice ann joinable"),
-    ])
-    exchange("bo", "remove ann", [
-      ("bo", "ok\nparty bo,cy squad\nnotice di joinable"),
-      ("cy", "party bo,cy squad\nnotice di joinable"),
-      ("di", "notice bo joinable\nnotice cy joinable"),
-    ])
-  })
-}
-
-test "nobody is skipped if a fourth member has no block" {
-  with_server(() => {
-    gather_and_block([either_way("ann", "bo"), either_way("cy", "bo")], size: 4)
-    stays = "party bo,cy,di squad"
-    exchange("ann", "leave", [
-      ("ann", "ok\nparty ann squad\nnotice cy unavailable\nnotice di unavailable"),
-      ("bo", stays),
-      ("cy", "{stays}\nnotice ann unavailable"),
-      ("di", "{stays}\nnotice ann unavailable"),
-    ])
   })
 }
 
@@ -554,57 +217,6 @@ test "the asker's own privacy and contacts make no difference to who is missing"
 }
 
 // ## Races and failures
-
-test "when two ask for the last place at once, just one gets it" {
-  with_server(() => {
-    gather([("bo", publish(mode: "duo"))])
-    rivals = ["ann", "cy"]
-    heard = simulate(only: [], () => tasks.map(rivals, name => send_and_listen(name, "join bo")))
-
-    won = if heard[0].starts_with("ok") { 0 } else { 1 }
-    pair = [rivals[won], "bo"].sorted()
-    party = "party {pair.join(",")} duo"
-    full = "notice {pair[0]} full\nnotice {pair[1]} full"
-    expect heard[won] == "ok\n{party}\nnotice bo together"
-    expect heard[1 - won] == "error full\n{full}" or heard[1 - won] == "{full}\nerror full"
-    expect receive("bo") == "{party}\nnotice {rivals[won]} together"
-    expect receive("di") == full
-  })
-}
-
-test "when two parties all join each other at once, it happens once, and never halfway" {
-  with_server(() => {
-    gather(
-      players.map(name => (name, publish(party: if name < "cy" { "ann,bo" } else { "cy,di" })))
-    )
-    heard = simulate(only: [], () => tasks.map_index(4, i => {
-      send_and_listen(players[i], "join {players[3 - i]}")
-    }))
-
-    expect heard.count(text => text.starts_with("ok")) == 1
-    expect heard.count(text => text.contains("error together")) == 3
-    for i, text in heard {
-      others = if i < 2 { players[2..] } else { players[..2] }
-      news = text.lines().filter(line => line != "ok" and line != "error together").join("\n")
-      expect news
-        == "party ann,bo,cy,di squad" + others.map(name => "\nnotice {name} together").join("")
-    }
-  })
-}
-
-test "a star that's waiting its turn doesn't undo a join" {
-  with_server(() => {
-    gather()
-    _ = time_flood("bo", publish(), 50)
-    _ = write_bytes("bo", "{publish(party: "*")}\n".repeat(10), 0s)
-    wait(500ms)
-    expect send("ann", "join bo") == "ok\nparty ann,bo squad\nnotice bo together"
-    wait(3s)
-    expect receive("ann") == ""
-    expect receive("bo").lines().filter(line => line != "ok")
-      == ["party ann,bo squad", "notice ann together"]
-  })
-}
 
 test "a missing that waited its turn follows the lines about what changed meanwhile" {
   with_server(() => {

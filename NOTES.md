@@ -72,6 +72,7 @@
 - The machine's other users can't read the saved files.
 
 ### Connections
+- A line may end in CR LF, and have any spaces or tabs around its words. Commands are in lower case.
 - A `publish` that can't be accepted ends the connection, so that the old presence isn't left up.
 - A replaced connection's waiting requests are dropped. A change of contacts that it had begun to
   save is finished before any on the new connection. It then has a second to send what's left.

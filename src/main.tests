@@ -1,7 +1,7 @@
 // Runs the real main on a simulated network, disk and clock, and tests how it starts and stops. The
 // other scenes are in scenes/, with a file for each subject.
 import server/scenarios { checkpoint, send_sigterm, set_disk_fault, start, write_bytes }
-import ./scenes/clients { receive, sign_in }
+import ./scenes/clients { publish, receive, send, sign_in }
 import ./model { Who }
 
 with scenarios
@@ -10,15 +10,11 @@ const arguments: List<Text> = ["--listen", "127.0.0.1:8090", "--tokens", "tokens
 
 pub fn fan_names(fans: Size) -> List<Text> { List.filled_by(fans, i => "fan{i.zero_pad(29)}") }
 
-pub fn with_server(scenario: fn(), fans: Size = 0) {
+pub fn with_server(scenario: fn(), fans: Size = 0, flags: List<Text> = []) {
   names = Who.all.map(who => "{who.name}") + fan_names(fans)
   tokens = names.map(name => "{name} 0 the-secret-token-of-{name}\n").join("")
-  scenarios.run(
-    main,
-    settings: arguments.map(word => word[..]),
-    files: [("tokens", tokens)],
-    scenario,
-  )
+  words = arguments + flags
+  scenarios.run(main, settings: words.map(word => word[..]), files: [("tokens", tokens)], scenario)
 }
 
 test "a shutdown doesn't wait for an idle client" {
@@ -58,4 +54,15 @@ test "the broker won't start with a bad list of modes" {
     start(arguments + ["--modes", "raid=17"])
     expect since.exit_codes() == [2]
   })
+}
+
+test "the operator's modes replace the defaults" {
+  with_server(
+    () => {
+      sign_in("ann")
+      expect send("ann", publish(mode: "pair")) == "ok"
+      expect send("ann", publish(mode: "squad")) == "bye bad_mode"
+    },
+    flags: ["--modes", "pair=2,raid=16"],
+  )
 }

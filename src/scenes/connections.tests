@@ -29,6 +29,26 @@ test "a line that isn't a request closes the connection" {
   })
 }
 
+test "a line may end in a carriage return, and have any spaces or tabs around its words" {
+  with_server(() => {
+    sign_in("ann")
+    expect send("ann", "ping\r") == "ok"
+    expect send("ann", "  friend\tbo ") == "ok"
+    expect send("ann", "friends") == "ok bo"
+  })
+}
+
+test "an empty line, capitals, a second hello and bytes that aren't text are bad commands" {
+  with_server(() => {
+    sign_in("ann")
+    not_text = concat(["friend ", [u8(0xFF)]])
+    line = each(concat([""]), concat(["PING"]), concat([hello("ann")]), not_text)
+    reply = write_bytes("ann", concat([line, "\n"]), 1s)
+    expect reply.bytes() == "bye bad_command\n"
+    expect reply.is_closed()
+  })
+}
+
 test "the first line may be 1 KB, and later ones 32 KB" {
   with_server(() => {
     expect send("stranger", hello("ann").pad_end(1025)) == "bye too_long"
@@ -48,6 +68,15 @@ test "a client can't hold a connection by sending its first line a byte at a tim
   with_server(() => {
     for _ in 0..4 { expect write_bytes("stranger", "h", 7s).bytes().is_empty() }
     expect write_bytes("stranger", "h", 7s).bytes() == "bye idle\n"
+  })
+}
+
+test "a later line that's left unfinished ends the connection after 30 seconds" {
+  with_server(() => {
+    sign_in("ann")
+    began = Clock.monotonic()
+    expect write_bytes("ann", "pi", 200s).bytes() == "bye idle\n"
+    expect 28s <= Clock.monotonic() - began <= 32s
   })
 }
 

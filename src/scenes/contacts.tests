@@ -51,6 +51,22 @@ test "a block over the limit is refused, and none is dropped to make room" {
   })
 }
 
+test "a friend over the limit is refused, until a block makes room" {
+  with_server(() => {
+    sign_in("ann")
+    friends = List.filled_by(1000, i => "friend f{i}\n").join("")
+    replies = write_bytes_until("ann", friends, 30s, reply => reply.bytes().size >= 3000)
+    expect replies.bytes() == "ok\n".repeat(1000)
+
+    expect send("ann", "friend bo") == "error too_many"
+    for line in ["friend f0", "block f0", "friend bo", "unblock f0"] {
+      expect send("ann", line) == "ok"
+    }
+
+    expect send("ann", "friend f0") == "error too_many"
+  })
+}
+
 // ## A disk that fails, or is slow
 
 test "whatever fails, a confirmed block is kept" {

@@ -4,7 +4,7 @@ import server/scenarios { close, wait, write_bytes }
 import ../main { with_server }
 import ./clients {
   arrive, exchange, gather, hello, players, publish, quietly, receive, send, send_and_listen,
-  sign_in, time_flood,
+  settle, sign_in, time_flood,
 }
 
 with scenarios
@@ -77,6 +77,38 @@ test "each host keeps their mode, and one who has no friends is told too" {
       ("ann", "ok\nparty ann,bo,cy squad\nnotice cy together"),
       ("bo", "party ann,bo,cy trio"),
       ("cy", "party ann,bo,cy squad\nnotice ann together"),
+    ])
+  })
+}
+
+test "a closed companion is taken along, even into a stranger's party" {
+  with_server(() => {
+    gather([("ann", publish(party: "bo", privacy: "closed")), ("bo", publish(party: "ann"))])
+    settle("ann", "unfriend cy")
+    settle("cy", "unfriend ann")
+    quietly("cy", "join bo", "error unavailable")
+    exchange("bo", "join cy", [
+      ("ann", "party ann,bo,cy squad"),
+      ("bo", "ok\nparty ann,bo,cy squad\nnotice cy together"),
+      ("cy", "party ann,bo,cy squad\nnotice bo together"),
+      ("di", "notice cy unavailable"),
+    ])
+  })
+}
+
+test "a star replaces the mode that a join gave" {
+  with_server(() => {
+    gather([("ann", publish(mode: "duo"))])
+    settle("ann", "join bo")
+    full = "notice ann full\nnotice bo full"
+    exchange("ann", publish(party: "*", mode: "duo"), [("ann", "ok"), ("cy", full), ("di", full)])
+
+    joinable = "notice ann joinable\nnotice bo joinable"
+    exchange("ann", "leave", [
+      ("ann", "ok\nparty ann duo\nnotice bo joinable"),
+      ("bo", "party bo squad\nnotice ann joinable"),
+      ("cy", joinable),
+      ("di", joinable),
     ])
   })
 }

@@ -64,6 +64,17 @@ test "a silent client is dropped after a minute, and a ping puts that off" {
   })
 }
 
+test "a request that's refused isn't silence" {
+  with_server(() => {
+    began = Clock.monotonic()
+    sign_in("ann")
+    wait(50s)
+    expect send("ann", "leave") == "error unpublished"
+    expect write_bytes("ann", "", 200s).bytes() == "bye idle\n"
+    expect 108s <= Clock.monotonic() - began <= 112s
+  })
+}
+
 test "a frozen player goes offline after a minute, however much he's being sent" {
   with_busy_friends(each(0, 50, 100), 62s, () => {
     _ = write_bytes("bo", "ping\n", 0s)

@@ -74,6 +74,19 @@ test "a player who is removed by his blocker hears what he would if she had drop
   })
 }
 
+test "a blocked companion can remove his blocker" {
+  with_server(() => {
+    gather_and_block([("ann", "bo")])
+    exchange("bo", "remove ann", [
+      ("ann", "party ann squad\nnotice cy unavailable\nnotice di joinable"),
+      ("bo", "ok\nparty bo,cy squad\nnotice di joinable"),
+      ("cy", "party bo,cy squad\nnotice ann unavailable\nnotice di joinable"),
+      ("di", all_joinable),
+    ])
+    quietly("ann", "join cy", "error unavailable")
+  })
+}
+
 test "removing someone else looks the same whoever made the block" {
   with_server(() => {
     gather_and_block([either_way("ann", "bo")], size: 4)

@@ -87,6 +87,13 @@ pub fn Hub.is_current(self, login: Login) -> Bool {
   @sessions.get(login.name) is some(session) and session.login_id == login.id
 }
 
+// The same, for a connection to ask of the running hub.
+pub fn is_current(login: Login) -> Bool { shared_state.read(Live, live => live.is_current(login)) }
+
+pub fn check_current(login: Login) {
+  if not is_current(login) { fail Replaced {} }
+}
+
 // This is woken when a login of that player's may have been replaced.
 pub fn sign_ins_of(name: Name) -> tasks.Notify { sign_ins.derive_from_text(name) }
 

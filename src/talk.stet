@@ -1,15 +1,12 @@
 // Handles one connection: it signs a player in, and then answers their requests and sends their
 // notices.
-import error
 import net
 import shared_state
 import tasks
 import server/auth_throttle
 import server/config
 import server/listener
-import server/slots
 import ./board { Board }
-import ./contacts { Action, Contacts, Refusal }
 import ./hub { Live, Login, PartyRefusal, Replaced }
 import ./modes { Modes }
 import ./names { Name }
@@ -18,6 +15,7 @@ import ./pace
 import ./protocol { BadLine, Request }
 import ./publishing { BadPresence }
 import ./saved
+import ./saving
 import ./silence { Silence }
 
 const max_hello_size = 1024
@@ -40,25 +38,6 @@ pub const options: listener.Options = listener.Options {
 
 // However the connection ends, even in a panic, its player goes offline.
 unique type Online { login: Login } cleanup sign_out(login)
-
-// The hub is given saved contacts inside this, so that it never gets older ones after newer ones.
-fn without_waiting<T>(work: nonblocking fn() -> T) -> T { work() }
-
-spec fn is_as_saved(player: Name, contacts: Contacts) -> Bool {
-  last saved.contacts_of(player) returned found and identical(found, contacts)
-}
-
-fn sign_in(player: Name) -> Login {
-  claim result.name == player
-  claim before hub.Hub.sign_in(_, _, name, given) {
-    name == player and is_as_saved(player, given.value)
-  }
-
-  without_waiting(() => {
-    contacts = Frozen.of(saved.contacts_of(player))
-    shared_state.change(Live, (live, tx) => live.sign_in(edit tx, player, contacts))
-  })
-}
 
 fn sign_out(login: Login) {
   shared_state.change(Live, (live, tx) => live.sign_out(edit tx, login))
@@ -100,10 +79,12 @@ pub fn handle_connection(
 }
 
 fn serve_player(edit connection: listener.Connection, name: Name, modes: Modes) {
-  claim before sign_in(player) { player == name }
-  claim before converse(_, acting, _) { last sign_in(name) returned given and given == acting }
+  claim before saving.sign_in_with_contacts(player) { player == name }
+  claim before converse(_, acting, _) {
+    last saving.sign_in_with_contacts(name) returned given and given == acting
+  }
 
-  login = sign_in(name)
+  login = saving.sign_in_with_contacts(name)
   _online = Online { login }
   with Silence = silence.start() {
     tasks.cancel_when(
@@ -119,12 +100,12 @@ fn serve_player(edit connection: listener.Connection, name: Name, modes: Modes) 
 // Returns once the connection has lost its player, and has had time to end by itself. It can't do
 // that if its client has stopped reading, so a silent player is signed out from here.
 fn wait_until_overdue(login: Login) {
-  if silence.wait_for_timeout(hub.sign_ins_of(login.name), () => is_current(login)) {
+  if silence.wait_for_timeout(hub.sign_ins_of(login.name), () => hub.is_current(login)) {
     sign_out(login)
   }
 
   // A save mustn't be canceled, since the store would then finish it out of turn.
-  _ = slots.run_when_free(turn_of(login.name), () => 1, forever, () => {})
+  saving.wait_until_finished(login.name)
   _ = tasks.sleep(goodbye_timeout)
 }
 
@@ -152,8 +133,8 @@ fn converse(edit connection: listener.Connection, login: Login, modes: Modes) {
     request = protocol.parse_request(name, line, modes)
     if request is :change_contact(_, _) { connection.flush() }  // It will wait for the disk.
     limit = pace.rate_of(request, has_published)
-    pace.wait_for_turn(edit connection, limit, name, () => is_current(login))
-    check_current(login)
+    pace.wait_for_turn(edit connection, limit, name, () => hub.is_current(login))
+    hub.check_current(login)
     Silence.pause()
     reply = respond(login, request)
     Silence.restart()
@@ -163,12 +144,6 @@ fn converse(edit connection: listener.Connection, login: Login, modes: Modes) {
     connection.send("{reply}\n")
     if request is :publish(_) { has_published = true }
   }
-}
-
-fn is_current(login: Login) -> Bool { shared_state.read(Live, live => live.is_current(login)) }
-
-fn check_current(login: Login) {
-  if not is_current(login) { fail Replaced {} }
 }
 
 fn send_notices(edit connection: listener.Connection, login: Login, edit shown: Board) {
@@ -222,11 +197,16 @@ fn respond(login: Login, request: Request) -> Text {
 
       "ok"
     }
-    :change_contact(action, other) => change_contact_in_turn(login, action, other)
+    :change_contact(action, other) => match saving.save_in_turn(login, action, other) {
+      :confirmed => "ok"
+      :refused(reason) => "error {reason.name}"
+      :unconfirmed => "error try_again"
+    }
     :list_contacts(relation) => {
-      // The hub can be behind the store, if `follow_stopped_save` was itself stopped.
+      // The hub can be behind the store, if the cleanup of a stopped save was itself stopped.
+      contacts = saving.refresh_contacts(login.name)
       var reply = "ok"
-      for name in refresh_contacts(login.name).with_relation(relation) { reply.add(" {name}") }
+      for name in contacts.with_relation(relation) { reply.add(" {name}") }
       reply
     }
     :list_missing => {
@@ -236,77 +216,6 @@ fn respond(login: Login, request: Request) -> Text {
       reply
     }
   }
-}
-
-// If a connection is stopped as it saves, the store finishes without it, and the hub has to follow.
-unique type Saving { player: Name } cleanup follow_stopped_save(player)
-
-fn follow_stopped_save(player: Name) {
-  saved.wait_for_earlier_changes() catch e { Log.line("can't save a change of contacts: {e}") }
-  _ = refresh_contacts(player)
-}
-
-// A connection may be replaced while it saves a change, and the store saves two that overlap in
-// either order. So a player's changes take turns, or an old `unblock` could undo a new `block`.
-fn change_contact_in_turn(login: Login, action: Action, other: Name) -> Text {
-  claim before saved.change_contact(player, _, _) {
-    player == login.name and last check_current(login) returned _
-  }
-
-  reply = slots.run_when_free(
-    turn_of(login.name),
-    () => if is_current(login) { 1 } else { none },  // With none, it stops waiting.
-    forever,
-    () => {
-      check_current(login)
-      saving = Saving { player: login.name }
-      outcome = change_contact(login.name, action, other)
-      saving.cancel_cleanup()
-      outcome
-    },
-  )
-
-  if reply is none { check_current(login) }
-  reply else "error try_again"
-}
-
-fn turn_of(player: Name) -> Text { "contacts of {player}" }
-
-fn change_contact(player: Name, action: Action, other: Name) -> Text {
-  claim if result == "ok" { saved.change_contact(player, action, other) returned _ }
-
-  // Unless the change was refused, the hub is brought up to date afterward, even if the store
-  // failed.
-  claim after saved.change_contact returned _ { refresh_contacts(player) returned _ }
-  claim after saved.change_contact failed error.Error(_) { refresh_contacts(player) returned _ }
-
-  var reply = "ok"
-  saved.change_contact(player, action, other) catch e {
-    match e {
-      Refusal(reason) => return "error {reason.name}"
-      error.Error(failure) => {
-        Log.line("can't save a change of contacts: {failure}")
-        reply = "error try_again"  // It may still have been saved, so the hub is updated anyway.
-      }
-    }
-  }
-
-  _ = refresh_contacts(player)
-  reply
-}
-
-// Gives the hub a player's saved contacts, and returns them.
-fn refresh_contacts(player: Name) -> Frozen<Contacts> {
-  claim hub.Hub.set_contacts called
-  claim before hub.Hub.set_contacts(_, _, name, given) {
-    name == player and is_as_saved(player, given.value)
-  }
-
-  without_waiting(() => {
-    contacts = Frozen.of(saved.contacts_of(player))
-    shared_state.change(Live, (live, tx) => live.set_contacts(edit tx, player, contacts))
-    contacts
-  })
 }
 
 // The listener calls this whenever a connection ends, unless handle_connection returned normally.

@@ -71,8 +71,8 @@ spec fn is_listing_of(listing: Player?, latest: Session?) -> Bool {
   }
 }
 
-// The connection's player has signed in on another one, or has been signed out.
-pub data Replaced {}
+// The login's player has signed in again, or has been signed out.
+pub data VoidLogin {}
 
 fn Hub.visit_tables(edit self, edit visitor: Visitor) {
   @sessions.visit(edit visitor)
@@ -91,7 +91,7 @@ pub fn Hub.is_current(self, login: Login) -> Bool {
 pub fn is_current(login: Login) -> Bool { shared_state.read(Live, live => live.is_current(login)) }
 
 pub fn check_current(login: Login) {
-  if not is_current(login) { fail Replaced {} }
+  if not is_current(login) { fail VoidLogin {} }
 }
 
 // This is woken when a login of that player's may have been replaced.
@@ -220,7 +220,7 @@ pub fn Hub.publish(edit self, edit tx: Tx, login: Login, asked: Publication) {
 
   claim @has_same_sessions(old self, but: login.name)
 
-  if not @is_current(login) { fail Replaced {} }
+  if not @is_current(login) { fail VoidLogin {} }
   session = @sessions.at(login.name)
   presence = if asked.keeps_party and session.presence is some(earlier) {
     Frozen.of(Presence { ..asked.presence.value, party: earlier.party })
@@ -367,7 +367,7 @@ pub fn Hub.missing(self, login: Login) -> List<(Name, Absence)>? {
     }
   }
 
-  if not @is_current(login) { fail Replaced {} }
+  if not @is_current(login) { fail VoidLogin {} }
   player = try @player(login.name)
   proof absences_spoil_every_join(self, player)
   @directory.missing(player)
@@ -442,7 +442,7 @@ pub fn Hub.take_party(edit self, login: Login) -> Frozen<Presence>? {
 
   claim @has_same_sessions(old self, but: login.name)
 
-  if not @is_current(login) { fail Replaced {} }
+  if not @is_current(login) { fail VoidLogin {} }
   if not @sessions.at(login.name).is_party_due { return none }
   @sessions.at_to_edit(login.name).is_party_due = false
   proof same_players_same_answers(old self, self)
@@ -468,7 +468,7 @@ pub fn Hub.take_news(edit self, login: Login) -> List<(Name, Answer?)> {
   claim identical(self, Hub { ..old self, stale: @stale })
   claim every other: Name { other == login.name or @marks_changes_since(old self, other) }
 
-  if not @is_current(login) { fail Replaced {} }
+  if not @is_current(login) { fail VoidLogin {} }
   stale = @stale.at(login.name).to_set().keys()
   if stale.is_empty() { return [] }
   @stale.put(login.name, Marks())

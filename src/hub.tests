@@ -2,10 +2,10 @@
 import shared_state
 import tasks
 import ./board { Board }
+import ./connections
 import ./contacts { Relation, max_friends }
 import ./model { Group, Look, Person, Who, maps_of }
 import ./players { Mode, Privacy, max_party_size }
-import ./talk
 
 type Step =
   | regroup(Group)           // Each of these publishes the group as their party.
@@ -225,12 +225,12 @@ test "a connection that has been replaced can't touch the new one" {
   world.play(:reconnect(:ann))
   _ = world.notices(:bo)
 
-  expect world.hub.publish(edit tx, replaced, publication_of(world.people[:bo])) fails Replaced {}
-  expect world.hub.take_news(replaced) fails Replaced {}
-  expect world.hub.take_party(replaced) fails Replaced {}
-  expect world.hub.missing(replaced) fails Replaced {}
+  expect world.hub.publish(edit tx, replaced, publication_of(world.people[:bo])) fails VoidLogin {}
+  expect world.hub.take_news(replaced) fails VoidLogin {}
+  expect world.hub.take_party(replaced) fails VoidLogin {}
+  expect world.hub.missing(replaced) fails VoidLogin {}
   for change in [PartyChange.leave, :join("bo"), :remove("bo")] {
-    expect world.hub.change_party(edit tx, replaced, change) fails Replaced {}
+    expect world.hub.change_party(edit tx, replaced, change) fails VoidLogin {}
   }
 
   world.hub.sign_out(edit tx, replaced)
@@ -399,7 +399,7 @@ fn alone(name: Name, privacy: Privacy) -> Publication {
 
 // A change that passes its connection's memory limit is dropped, even if it's a sign-out. So that
 // has to be enough for every friend of a whole party.
-const memory_per_watcher = talk.options.limits.memory / (max_party_size * max_friends)
+const memory_per_watcher = connections.options.limits.memory / (max_party_size * max_friends)
 
 test "a change needs little memory for each watcher, however far behind they are" {
   watchers = List.filled_by(100, i => numbered(i))

@@ -6,11 +6,11 @@ import tasks
 import server/config
 import server/listener
 import server/saved_state
+import ./connections
 import ./hub { Live }
 import ./modes { Modes }
 import ./names { Name }
 import ./saved { database }
-import ./talk
 
 // Every change to what's saved goes through the function whose claims say that blocks last.
 // The other one here claims to change nothing.
@@ -42,10 +42,10 @@ fn serve(address: net.Address, tokens: config.Tokens, game_modes: Modes) {
   has_listened = listener.serve(
     address.host,
     address.port,
-    talk.options,
+    connections.options,
     port => Console.line("listening on {address.line_with_port(port)}"),
-    connection => talk.handle_connection(edit connection, tokens, game_modes),
-    talk.send_goodbye,
+    connection => connections.handle(edit connection, tokens, game_modes),
+    connections.send_goodbye,
   )
   if not has_listened { tasks.quit(1) }
 }

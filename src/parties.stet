@@ -19,7 +19,7 @@ pub fn PartyRefusal.word(self) -> Str {
 
 pub fn Hub.change_party(edit self, edit tx: Tx, login: Login, change: PartyChange) {
   claim if not (old self).is_current(login) {
-    fails Replaced
+    fails VoidLogin
   } else if (old self).refusal(login.name, change) is some(reason) {
     fails PartyRefusal(given) and given == reason
   } else {
@@ -53,7 +53,7 @@ pub fn Hub.change_party(edit self, edit tx: Tx, login: Login, change: PartyChang
     }
   }
 
-  if not @is_current(login) { fail Replaced {} }
+  if not @is_current(login) { fail VoidLogin {} }
   asker = @player(login.name) else fail PartyRefusal.unpublished
   if not asker.is_visible() { fail PartyRefusal.invisible }
   match change {

@@ -4,26 +4,17 @@ import tasks
 import server/listener
 import server/rate { Rate }
 import ./names { Name }
-import ./protocol { Request }
 
 // For requests that can cause work for every friend of a whole party.
-const announcements = Rate { name: "announcements", n: 5, per: 1s, burst: 50 }
+pub const announcements = Rate { name: "announcements", n: 5, per: 1s, burst: 50 }
 
 // For the rest. The burst has room for full lists of friends and blocks.
-const other_requests = Rate { name: "other requests", n: 100, per: 1s, burst: 2500 }
+pub const other_requests = Rate { name: "other requests", n: 100, per: 1s, burst: 2500 }
 
 // These are refused and not delayed, since each one that waited would hold a connection.
 const sign_ins = Rate { name: "sign-ins", n: 2, per: 1s, burst: 20 }
 
 pub fn may_sign_in(player: Name) -> Bool { rate.spend(sign_ins, player, 1) }
-
-pub fn rate_of(request: Request, has_published: Bool) -> Rate {
-  match request {
-    :publish(_) | :change_party(_) => announcements
-    :change_contact(_, _) => if has_published { announcements } else { other_requests }
-    :ping | :list_contacts(_) | :list_missing => other_requests
-  }
-}
 
 // The count is the player's and not the connection's, so reconnecting doesn't reset it. A request
 // that's no longer wanted stops waiting, and isn't counted.

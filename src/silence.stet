@@ -30,6 +30,14 @@ pub fn Timer.time_left(self) -> Duration {
 
 pub fn Timer.has_run_out(self) -> Bool { @time_left() <= 0s }
 
+// Carrying out a request isn't silence, however long it takes. The time starts again afterward.
+pub fn pause_for<T, E>(work: fn() -> T fails E) -> T {
+  Silence.pause()
+  outcome = work()
+  Silence.restart()
+  outcome
+}
+
 // Returns true once the client has been silent for too long. It returns false if the task is
 // canceled, or if `is_wanted` is false after a wake of `key`.
 pub fn wait_for_timeout(key: tasks.Notify, is_wanted: nonblocking fn() -> Bool) -> Bool {

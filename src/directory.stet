@@ -118,18 +118,7 @@ pub fn Directory.answer(self, watcher: Player, name: Name) -> Answer {
     }
   }
 
-  // For any other party, the answer is the joining rule's, or `:unavailable` if a member is
-  // missing.
-  claim if result is not :offline and @visible.get(name) is some(host) {
-    if host.presence.party == watcher.presence.party {
-      result is :together
-    } else if @party_of(watcher) is some(ours) and @party_of(host) is some(theirs) {
-      result == joining.admission(ours, theirs)
-    } else {
-      result is :unavailable
-    }
-  }
-
+  // **The whole rule.**
   claim result == @true_answer(watcher, name)
 
   friend = @visible.get(name) else return :offline
@@ -163,7 +152,9 @@ fn Directory.absence(self, viewer: Player, name: Name) -> Absence? {
 }
 
 // **Invisibility.** Whatever an invisible player publishes, and whoever their contacts are, they
-// leave the directory exactly as if they had gone offline.
+// leave the directory exactly as if they had gone offline. The other claims only compare who is
+// listed. This compares the whole directory, so it also rules out a trace that nothing reads yet,
+// such as a count of hidden players.
 pub fn hiding_is_leaving(directory: Directory, player: Player) -> ProofOnly<Bool> {
   require player.presence.privacy is :invisible
   claim result

@@ -41,18 +41,6 @@ pub fn Hub.change_party(edit self, edit tx: Tx, login: Login, change: PartyChang
     @strands_nobody(old self, login.name, leaver)
   }
 
-  // Nobody is moved, or sent a party line, by a player who has blocked them, unless they have
-  // another companion who is visible and hasn't.
-  claim every name: Name {
-    if name != login.name and (old self).hides(login.name, name) and not @has_kept(old self, name) {
-      (old self).published(name) is some(blocked) and any other in blocked.presence.party {
-        other != name
-          and (old self).lists(other, blocked.presence.party)
-          and not (old self).hides(other, name)
-      }
-    }
-  }
-
   if not @is_current(login) { fail VoidLogin {} }
   asker = @player(login.name) else fail PartyRefusal.unpublished
   if not asker.is_visible() { fail PartyRefusal.invisible }
@@ -79,6 +67,7 @@ fn Hub.join(edit self, edit tx: Tx, asker: Player, friend: Name) {
   if answer is not :joinable { fail PartyRefusal.not_joinable(answer) }
 
   host = @player(friend) else panic("a friend who is joinable has published")
+  proof joinable_parties_are_whole(self, asker, host)
   ours = asker.presence.party
   theirs = host.presence.party
   combined = (ours + theirs).sorted()

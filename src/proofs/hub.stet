@@ -81,6 +81,17 @@ proof fn same_players_same_answers(a: Hub, b: Hub) {
   }
 }
 
+proof fn joinable_parties_are_whole(live: Hub, asker: Player, host: Player) {
+  require identical(live.published(asker.name), some(asker))
+  require identical(live.published(host.name), some(host))
+  require live.directory.true_answer(asker, host.name) is :joinable
+  claim asker.presence.party != host.presence.party
+  claim every name in asker.presence.party { live.lists(name, asker.presence.party) }
+  claim every name in host.presence.party { live.lists(name, host.presence.party) }
+
+  unfold live.directory.true_answer(asker, host.name)
+}
+
 proof fn joining_makes_a_sound_party(before: Hub, after: Hub, asker: Player, friend: Name) {
   require identical(before.published(asker.name), some(asker)) and asker.is_visible()
   require before.directory.answer(asker, friend) is :joinable

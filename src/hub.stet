@@ -3,7 +3,7 @@
 //
 // A change only marks answers as stale. Each watcher's own connection works them out again when
 // it's ready to send, so a slow client skips to the latest answers, and holds nobody up.
-part parties, proofs/hub
+part parties, spec/hub, spec/parties, proofs/hub
 
 import shared_state { SharedState, Table, Tx, Visitor }
 import tasks
@@ -59,18 +59,6 @@ pub type Hub {
     every watcher: Name { @marks_changes_since(old self, watcher) }
   }
 
-spec fn is_listing_of(listing: Player?, latest: Session?) -> Bool {
-  if latest is some(session)
-      and session.presence is some(presence)
-      and presence.privacy is not :invisible {
-    listing is some(player)
-      and identical(player.presence, presence)
-      and identical(player.contacts, session.contacts)
-  } else {
-    listing is none
-  }
-}
-
 // The login's player has signed in again, or has been signed out.
 pub data VoidLogin {}
 
@@ -101,45 +89,6 @@ fn Hub.player(self, name: Name) -> Player? { (try @sessions.get(name)).player(na
 
 // ## Words for the claims
 
-spec fn Hub.published(self, name: Name) -> Player? {
-  session = try @sessions.get(name)
-  presence = try session.presence
-  if presence.party.has(name) {
-    Player { name, presence, contacts: session.contacts }
-  } else {
-    none
-  }
-}
-
-// What a watcher should have been told about a friend. It's none until the watcher has published,
-// and for anyone who isn't their friend.
-pub spec fn Hub.true_answer(self, watcher: Name, friend: Name) -> Answer? {
-  player = try @published(watcher)
-  if player.contacts.relations.get(friend) != some(:friend) { return none }
-  @directory.true_answer(player, friend)
-}
-
-pub spec fn Hub.is_stale(self, watcher: Name, friend: Name) -> Bool {
-  @stale.get(watcher) is some(friends) and friends.has(friend)
-}
-
-spec fn Hub.is_party_due(self, name: Name) -> Bool {
-  @sessions.get(name) is some(session) and session.is_party_due
-}
-
-spec fn Hub.is_still_signed_in(self, was: Hub, name: Name) -> Bool {
-  was.sessions.get(name) is some(session) and @sessions.get(name)?.login_id == session.login_id
-}
-
-pub spec fn Hub.marks_changes_since(self, was: Hub, watcher: Name) -> Bool {
-  every friend: Name {
-    has_changed = @true_answer(watcher, friend) != was.true_answer(watcher, friend)
-    if @is_still_signed_in(was, watcher) and (has_changed or was.is_stale(watcher, friend)) {
-      @is_stale(watcher, friend)
-    }
-  }
-}
-
 pub spec fn Hub.differs_only_in(self, other: Hub, player: Name) -> Bool {
   every name: Name {
     name == player or identical(@published(name), other.published(name))
@@ -151,25 +100,6 @@ pub spec fn Hub.differs_only_in(self, other: Hub, player: Name) -> Bool {
 pub spec fn Hub.differs_only_in_blocker(self, other: Hub, pair: (Name, Name)) -> Bool {
   @keeps_apart(pair) and other.keeps_apart(pair) and every name: Name {
     players.differ_only_between(@published(name), other.published(name), pair)
-  }
-}
-
-spec fn Hub.keeps_apart(self, pair: (Name, Name)) -> Bool {
-  one = @published(pair.0) else return true
-  other = @published(pair.1) else return true
-  players.have_a_block(one, other)
-}
-
-// Whether the player is offline, hasn't published, is invisible or has blocked the watcher.
-pub spec fn Hub.hides(self, player: Name, watcher: Name) -> Bool {
-  session = @sessions.get(player) else return true
-  presence = session.presence else return true
-  presence.privacy is :invisible or session.contacts.relations.get(watcher) == some(:blocked)
-}
-
-spec fn Hub.has_same_sessions(self, was: Hub, but: Name?) -> Bool {
-  every name: Name {
-    but == name or identical(@sessions.get(name), was.sessions.get(name))
   }
 }
 
@@ -371,18 +301,6 @@ pub fn Hub.missing(self, login: Login) -> List<(Name, Absence)>? {
   player = try @player(login.name)
   proof absences_spoil_every_join(self, player)
   @directory.missing(player)
-}
-
-spec fn Hub.true_missing(self, asker: Player) -> [(Name, Absence)] {
-  asker.presence.party.filter_map(name => (name, try @true_absence(asker, name)))
-}
-
-spec fn Hub.true_absence(self, asker: Player, name: Name) -> Absence? {
-  if name == asker.name { return none }
-  if @hides(name, asker.name) { return :offline }
-  if @lists(name, asker.presence.party) { return none }
-  relation = @sessions.get(name)?.contacts.relations.get(asker.name)
-  if relation == some(:friend) { :elsewhere } else { :offline }
 }
 
 // Whether the player is hidden from the asker, or else is neither with them nor their friend.

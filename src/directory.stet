@@ -127,7 +127,7 @@ fn Directory.absence(self, viewer: Player, name: Name) -> Absence? {
 // leave the directory exactly as if they had gone offline. The other claims only compare who is
 // listed. This compares the whole directory, so it also rules out a trace that nothing reads yet,
 // such as a count of hidden players.
-pub fn hiding_is_leaving(directory: Directory, player: Player) -> ProofOnly<Bool> {
+pub fn update_ignores_hidden_player(directory: Directory, player: Player) -> ProofOnly<Bool> {
   require player.presence.privacy is :invisible
   claim result
 

@@ -97,8 +97,8 @@ pub spec fn Hub.differs_only_in(self, other: Hub, player: Name) -> Bool {
 
 // The pair have a block in both hubs, which may differ in who made it and in nothing else. Unless
 // both of them have published, it doesn't matter what they've said about each other.
-pub spec fn Hub.differs_only_in_blocker(self, other: Hub, pair: (Name, Name)) -> Bool {
-  @keeps_apart(pair) and other.keeps_apart(pair) and every name: Name {
+pub spec fn Hub.differs_only_in_block_direction(self, other: Hub, pair: (Name, Name)) -> Bool {
+  @is_pair_blocked_or_absent(pair) and other.is_pair_blocked_or_absent(pair) and every name: Name {
     players.differ_only_between(@published(name), other.published(name), pair)
   }
 }
@@ -312,7 +312,7 @@ spec fn Hub.is_out_of_sight(self, player: Name, asker: Player) -> Bool {
 
 // **Invisibility, blocks and strangers.** Take two hubs that differ only in one player, who is out
 // of the asker's sight in each. The same companions are missing from both, for the same reasons.
-pub proof fn missing_looks_alike(a: Hub, b: Hub, player: Name, asker: Player) {
+pub proof fn missing_ignores_hidden_player(a: Hub, b: Hub, player: Name, asker: Player) {
   require a.differs_only_in(b, player)
   require a.is_out_of_sight(player, asker) and b.is_out_of_sight(player, asker)
   claim a.true_missing(asker) == b.true_missing(asker)
@@ -323,8 +323,10 @@ pub proof fn missing_looks_alike(a: Hub, b: Hub, player: Name, asker: Player) {
 }
 
 // **Who blocked whom.** The same companions are missing for anyone else, whoever made a block.
-pub proof fn missing_hides_the_blocker(a: Hub, b: Hub, pair: (Name, Name), asker: Player) {
-  require a.differs_only_in_blocker(b, pair) and asker.name != pair.0 and asker.name != pair.1
+pub proof fn missing_ignores_block_direction(a: Hub, b: Hub, pair: (Name, Name), asker: Player) {
+  require a.differs_only_in_block_direction(b, pair)
+    and asker.name != pair.0
+    and asker.name != pair.1
   claim a.true_missing(asker) == b.true_missing(asker)
 
   prove every name: Name { a.true_absence(asker, name) == b.true_absence(asker, name) } by {

@@ -77,7 +77,7 @@ pub fn take_notices(edit live: Hub, login: Login, edit shown: Board) -> List<(Na
 // **Invisibility, and a friend's block.** Take two hubs that differ only in one player, who in each
 // is offline, or invisible, or has blocked the watcher. The watcher gets the same notices from
 // both, about every friend, whatever that player's party, maps and other contacts are.
-pub fn hidden_players_look_alike(
+pub fn notices_ignore_hidden_player(
   edit one: Hub,
   edit other: Hub,
   player: Name,
@@ -90,7 +90,7 @@ pub fn hidden_players_look_alike(
   proved require one.hides(player, logins.0.name) and other.hides(player, logins.0.name)
   claim succeeds and result
 
-  proof hub.hidden_players_dont_matter(one, other, player, logins.0.name)
+  proof hub.answers_ignore_hidden_player(one, other, player, logins.0.name)
   var shown_by_one = copy shown, shown_by_other = copy shown
   from_one = take_notices(edit one, logins.0, edit shown_by_one)
   from_other = take_notices(edit other, logins.1, edit shown_by_other)
@@ -100,7 +100,7 @@ pub fn hidden_players_look_alike(
 
 // **Who blocked whom.** Take two hubs that differ only in which of two players made a block. Anyone
 // else gets the same notices from both.
-pub fn notices_hide_the_blocker(
+pub fn notices_ignore_block_direction(
   edit one: Hub,
   edit other: Hub,
   pair: (Name, Name),
@@ -110,10 +110,10 @@ pub fn notices_hide_the_blocker(
   proved require logins.0.name == logins.1.name
   proved require logins.0.name != pair.0 and logins.0.name != pair.1
   proved require is_in_step(one, logins.0, shown) and is_in_step(other, logins.1, shown)
-  proved require one.differs_only_in_blocker(other, pair)
+  proved require one.differs_only_in_block_direction(other, pair)
   claim succeeds and result
 
-  proof hub.answers_hide_the_blocker(one, other, pair, logins.0.name)
+  proof hub.answers_ignore_block_direction(one, other, pair, logins.0.name)
   var shown_by_one = copy shown, shown_by_other = copy shown
   from_one = take_notices(edit one, logins.0, edit shown_by_one)
   from_other = take_notices(edit other, logins.1, edit shown_by_other)

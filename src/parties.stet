@@ -178,17 +178,23 @@ fn Hub.move_player(
 
 // **Invisibility, and a block on the asker.** Take two hubs that differ only in one player, who in
 // each is offline, or invisible, or has blocked the asker. A request gets the same reply from both.
-pub proof fn replies_look_alike(a: Hub, b: Hub, player: Name, asker: Name, change: PartyChange) {
+pub proof fn replies_ignore_hidden_player(
+  a: Hub,
+  b: Hub,
+  player: Name,
+  asker: Name,
+  change: PartyChange,
+) {
   require a.differs_only_in(b, player) and asker != player
   require a.hides(player, asker) and b.hides(player, asker)
   claim a.refusal(asker, change) == b.refusal(asker, change)
 
-  hidden_players_dont_matter(a, b, player, asker)
+  answers_ignore_hidden_player(a, b, player, asker)
 }
 
 // If it's carried out, everyone else is due the same party line from both. The hubs still differ
 // only in that player, who is as hidden as before, so the notices that follow are alike too.
-pub proof fn moves_look_alike(
+pub proof fn moves_ignore_hidden_player(
   before: (Hub, Hub),
   after: (Hub, Hub),
   player: Name,
@@ -219,9 +225,10 @@ pub proof fn moves_look_alike(
   } by {
     if before.0.published(asker) is some(sender) {
       match change {
-        :join(friend) => is_joined_alike(before, after, sender, friend, name)
-        :leave => is_taken_out_alike(before, after, player, sender, asker, name)
-        :remove(companion) => is_taken_out_alike(before, after, player, sender, companion, name)
+        :join(friend) => join_ignores_hidden_player(before, after, sender, friend, name)
+        :leave => split_ignores_hidden_player(before, after, player, sender, asker, name)
+        :remove(companion) =>
+          split_ignores_hidden_player(before, after, player, sender, companion, name)
       }
     }
   }
@@ -229,33 +236,33 @@ pub proof fn moves_look_alike(
 
 // **Who blocked whom.** Take two hubs that differ only in which of two players made a block. Any
 // request, even by one of those two, gets the same reply from both.
-pub proof fn replies_hide_the_blocker(
+pub proof fn replies_ignore_block_direction(
   a: Hub,
   b: Hub,
   pair: (Name, Name),
   asker: Name,
   change: PartyChange,
 ) {
-  require a.differs_only_in_blocker(b, pair)
+  require a.differs_only_in_block_direction(b, pair)
   claim a.refusal(asker, change) == b.refusal(asker, change)
 
-  answers_hide_the_blocker(a, b, pair, asker)
+  answers_ignore_block_direction(a, b, pair, asker)
 }
 
 // If it's carried out, everyone is due the same party line from both. The hubs still differ only in
 // who made the block, so nothing that follows can show it either.
-pub proof fn moves_hide_the_blocker(
+pub proof fn moves_ignore_block_direction(
   before: (Hub, Hub),
   after: (Hub, Hub),
   pair: (Name, Name),
   asker: Name,
   change: PartyChange,
 ) {
-  require before.0.differs_only_in_blocker(before.1, pair)
+  require before.0.differs_only_in_block_direction(before.1, pair)
   require before.0.refusal(asker, change) is none
   require after.0.has_carried_out(before.0, asker, change)
   require after.1.has_carried_out(before.1, asker, change)
-  claim after.0.differs_only_in_blocker(after.1, pair)
+  claim after.0.differs_only_in_block_direction(after.1, pair)
   claim every name: Name {
     if before.0.is_party_due(name) == before.1.is_party_due(name) {
       after.0.is_party_due(name) == after.1.is_party_due(name)
@@ -266,9 +273,11 @@ pub proof fn moves_hide_the_blocker(
   prove every name: Name { is_moved_alike(before, after, name) } by {
     if before.0.published(asker) is some(one) and before.1.published(asker) is some(other) {
       match change {
-        :join(friend) => join_hides_the_blocker(before, after, pair, (one, other), friend, name)
-        :leave => split_hides_the_blocker(before, after, pair, (one, other), asker, name)
-        :remove(leaver) => split_hides_the_blocker(before, after, pair, (one, other), leaver, name)
+        :join(friend) =>
+          join_ignores_block_direction(before, after, pair, (one, other), friend, name)
+        :leave => split_ignores_block_direction(before, after, pair, (one, other), asker, name)
+        :remove(leaver) =>
+          split_ignores_block_direction(before, after, pair, (one, other), leaver, name)
       }
     }
   }

@@ -13,7 +13,7 @@ pub spec fn Directory.takes_part(self, member: Name, watcher: Player, friend: Na
 }
 
 // A change to one player can only change the answers that they take part in, before or after it.
-pub proof fn outsiders_dont_matter(
+pub proof fn only_participants_change_an_answer(
   before: Directory,
   after: Directory,
   changed: Name,
@@ -31,12 +31,12 @@ pub proof fn outsiders_dont_matter(
   if friend != changed
       and before.listed(friend) is some(host)
       and host.contacts.relations.get(watcher.name) == some(:friend) {
-    party_is_unaffected(before, after, changed, watcher)
-    party_is_unaffected(before, after, changed, host)
+    only_members_change_a_party(before, after, changed, watcher)
+    only_members_change_a_party(before, after, changed, host)
   }
 }
 
-pub proof fn only_listings_matter(a: Directory, b: Directory, watcher: Player, friend: Name) {
+pub proof fn same_listings_same_answer(a: Directory, b: Directory, watcher: Player, friend: Name) {
   require every name: Name { identical(a.listed(name), b.listed(name)) }
   claim a.true_answer(watcher, friend) == b.true_answer(watcher, friend)
 
@@ -45,7 +45,12 @@ pub proof fn only_listings_matter(a: Directory, b: Directory, watcher: Player, f
   if a.listed(friend) is some(host) { prove identical(a.members(host), b.members(host)) }
 }
 
-proof fn party_is_unaffected(before: Directory, after: Directory, changed: Name, player: Player) {
+proof fn only_members_change_a_party(
+  before: Directory,
+  after: Directory,
+  changed: Name,
+  player: Player,
+) {
   require every other: Name {
     other == changed or identical(before.listed(other), after.listed(other))
   }
@@ -59,7 +64,7 @@ proof fn party_is_unaffected(before: Directory, after: Directory, changed: Name,
 }
 
 // To a watcher, a player who has blocked them is just like one who isn't listed.
-pub proof fn blockers_dont_matter(
+pub proof fn answer_ignores_hidden_player(
   a: Directory,
   b: Directory,
   player: Name,
@@ -77,8 +82,8 @@ pub proof fn blockers_dont_matter(
 
   if friend != player and a.listed(friend) is some(host) {
     if watcher.presence.party.has(player) or host.presence.party.has(player) {
-      blocker_spoils_the_join(a, player, watcher, host)
-      blocker_spoils_the_join(b, player, watcher, host)
+      hidden_player_spoils_the_join(a, player, watcher, host)
+      hidden_player_spoils_the_join(b, player, watcher, host)
     } else {
       prove identical(a.members(watcher), b.members(watcher))
       prove identical(a.members(host), b.members(host))
@@ -86,7 +91,12 @@ pub proof fn blockers_dont_matter(
   }
 }
 
-proof fn blocker_spoils_the_join(listing: Directory, player: Name, watcher: Player, host: Player) {
+proof fn hidden_player_spoils_the_join(
+  listing: Directory,
+  player: Name,
+  watcher: Player,
+  host: Player,
+) {
   require player != watcher.name and player != host.name
   require watcher.presence.party.has(player) or host.presence.party.has(player)
   require if listing.listed(player) is some(blocker) { blocker.contacts.has_blocked(watcher.name) }
@@ -109,7 +119,8 @@ pub spec fn Directory.agrees_with(self, viewer: Player) -> Bool {
   identical(@listed(viewer.name) else viewer, viewer)
 }
 
-pub spec fn Directory.keeps_apart(self, viewer: Player, pair: (Name, Name)) -> Bool {
+// The two have a block, or the viewer can't see one of them.
+pub spec fn Directory.is_pair_blocked_or_absent(self, viewer: Player, pair: (Name, Name)) -> Bool {
   one = @seen_by(viewer, pair.0) else return true
   other = @seen_by(viewer, pair.1) else return true
   players.have_a_block(one, other)
@@ -117,7 +128,7 @@ pub spec fn Directory.keeps_apart(self, viewer: Player, pair: (Name, Name)) -> B
 
 // If a join would bring the pair together, it's unavailable whoever made their block. If not, what
 // they've said about each other plays no part.
-pub proof fn direction_doesnt_matter(
+pub proof fn answer_ignores_block_direction(
   a: Directory,
   b: Directory,
   pair: (Name, Name),
@@ -130,20 +141,23 @@ pub proof fn direction_doesnt_matter(
 
   require players.differ_only_between(watchers.0, watchers.1, pair)
   require a.agrees_with(watchers.0) and b.agrees_with(watchers.1)
-  require a.keeps_apart(watchers.0, pair) and b.keeps_apart(watchers.1, pair)
+  require a.is_pair_blocked_or_absent(watchers.0, pair)
+    and b.is_pair_blocked_or_absent(watchers.1, pair)
   require (watchers.0.name, friend) != pair and (friend, watchers.0.name) != pair
   claim a.true_answer(watchers.0, friend) == b.true_answer(watchers.1, friend)
 
   if a.listed(friend) is some(one) and b.listed(friend) is some(other) {
-    members_are_alike(a, b, pair, watchers)
-    members_are_alike(a, b, pair, (one, other))
+    members_ignore_block_direction(a, b, pair, watchers)
+    members_ignore_block_direction(a, b, pair, (one, other))
     if a.is_party_confirmed(watchers.0) and a.is_party_confirmed(one) {
       everyone = one.presence.party + watchers.0.presence.party
       if everyone.has(pair.0) and everyone.has(pair.1) {
-        pair_spoils_the_join(a, pair, watchers.0, one)
-        pair_spoils_the_join(b, pair, watchers.1, other)  // The same goes for the other direction.
+        either_block_direction_spoils_the_join(a, pair, watchers.0, one)
+
+        // The same goes for the other direction.
+        either_block_direction_spoils_the_join(b, pair, watchers.1, other)
       } else {
-        joining.same_verdict(
+        joining.verdict_ignores_block_direction(
           (a.members(watchers.0), b.members(watchers.1)),
           (a.members(one), b.members(other)),
           pair,
@@ -153,24 +167,30 @@ pub proof fn direction_doesnt_matter(
   }
 }
 
-proof fn members_are_alike(a: Directory, b: Directory, pair: (Name, Name), seen: (Player, Player)) {
+proof fn members_ignore_block_direction(
+  a: Directory,
+  b: Directory,
+  pair: (Name, Name),
+  seen: (Player, Player),
+) {
   require every name: Name {
     players.differ_only_between(a.listed(name), b.listed(name), pair)
   }
 
   require players.differ_only_between(seen.0, seen.1, pair)
   claim a.is_party_confirmed(seen.0) == b.is_party_confirmed(seen.1)
-  claim joining.are_alike(a.members(seen.0), b.members(seen.1), pair)
+  claim joining.all_differ_only_between(a.members(seen.0), b.members(seen.1), pair)
   claim every member in a.members(seen.0) { seen.0.presence.party.has(member.name) }
 }
 
-proof fn pair_spoils_the_join(
+proof fn either_block_direction_spoils_the_join(
   listing: Directory,
   pair: (Name, Name),
   watcher: Player,
   host: Player,
 ) {
-  require identical(listing.listed(host.name), some(host)) and listing.keeps_apart(watcher, pair)
+  require identical(listing.listed(host.name), some(host))
+    and listing.is_pair_blocked_or_absent(watcher, pair)
   require listing.is_party_confirmed(watcher) and listing.is_party_confirmed(host)
   require (host.presence.party + watcher.presence.party).has(pair.0)
   require (host.presence.party + watcher.presence.party).has(pair.1)

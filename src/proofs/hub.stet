@@ -44,11 +44,11 @@ proof fn only_dependents_change(before: Hub, after: Hub, name: Name) {
         or after.depends_on(watcher, friend, name)
     }
   } by {
-    is_unchanged_or_dependent(before, after, name, watcher, friend)
+    answer_changes_only_if_dependent(before, after, name, watcher, friend)
   }
 }
 
-proof fn is_unchanged_or_dependent(
+proof fn answer_changes_only_if_dependent(
   before: Hub,
   after: Hub,
   name: Name,
@@ -64,7 +64,9 @@ proof fn is_unchanged_or_dependent(
       and watcher != name
       and not before.directory.takes_part(name, player, friend)
       and not after.directory.takes_part(name, player, friend) {
-    directory.outsiders_dont_matter(before.directory, after.directory, name, player, friend)
+    directory.only_participants_change_an_answer(
+      before.directory, after.directory, name, player, friend,
+    )
   }
 }
 
@@ -76,7 +78,7 @@ proof fn same_players_same_answers(a: Hub, b: Hub) {
     }
   } by {
     if a.published(watcher) is some(player) {
-      directory.only_listings_matter(a.directory, b.directory, player, friend)
+      directory.same_listings_same_answer(a.directory, b.directory, player, friend)
     }
   }
 }
@@ -124,19 +126,19 @@ proof fn joining_makes_a_sound_party(before: Hub, after: Hub, asker: Player, fri
   }
 }
 
-pub proof fn hidden_players_dont_matter(a: Hub, b: Hub, player: Name, watcher: Name) {
+pub proof fn answers_ignore_hidden_player(a: Hub, b: Hub, player: Name, watcher: Name) {
   require a.differs_only_in(b, player) and watcher != player
   require a.hides(player, watcher) and b.hides(player, watcher)
   claim every friend: Name {
     a.true_answer(watcher, friend) == b.true_answer(watcher, friend)
   } by {
     if a.published(watcher) is some(viewer) {
-      directory.blockers_dont_matter(a.directory, b.directory, player, viewer, friend)
+      directory.answer_ignores_hidden_player(a.directory, b.directory, player, viewer, friend)
     }
   }
 }
 
-proof fn is_joined_alike(
+proof fn join_ignores_hidden_player(
   before: (Hub, Hub),
   after: (Hub, Hub),
   asker: Player,
@@ -159,7 +161,7 @@ proof fn is_joined_alike(
   }
 }
 
-proof fn is_taken_out_alike(
+proof fn split_ignores_hidden_player(
   before: (Hub, Hub),
   after: (Hub, Hub),
   player: Name,
@@ -194,8 +196,8 @@ proof fn absences_spoil_every_join(live: Hub, asker: Player) {
 // ## Why it doesn't show who made a block
 
 // Between the two themselves, one has no answer where the other has `offline`.
-pub proof fn answers_hide_the_blocker(a: Hub, b: Hub, pair: (Name, Name), watcher: Name) {
-  require a.differs_only_in_blocker(b, pair)
+pub proof fn answers_ignore_block_direction(a: Hub, b: Hub, pair: (Name, Name), watcher: Name) {
+  require a.differs_only_in_block_direction(b, pair)
   claim every friend: Name {
     one = a.true_answer(watcher, friend)
     other = b.true_answer(watcher, friend)
@@ -217,7 +219,13 @@ pub proof fn answers_hide_the_blocker(a: Hub, b: Hub, pair: (Name, Name), watche
           prove players.differ_only_between(a.published(name), b.published(name), pair)
         }
 
-        directory.direction_doesnt_matter(a.directory, b.directory, pair, (one, other), friend)
+        directory.answer_ignores_block_direction(
+          a.directory,
+          b.directory,
+          pair,
+          (one, other),
+          friend,
+        )
       }
     }
   }
@@ -235,7 +243,7 @@ spec fn is_moved_alike(before: (Hub, Hub), after: (Hub, Hub), name: Name) -> Boo
     and after.1.is_party_due(name)
 }
 
-proof fn join_hides_the_blocker(
+proof fn join_ignores_block_direction(
   before: (Hub, Hub),
   after: (Hub, Hub),
   pair: (Name, Name),
@@ -243,7 +251,7 @@ proof fn join_hides_the_blocker(
   friend: Name,
   name: Name,
 ) {
-  require before.0.differs_only_in_blocker(before.1, pair)
+  require before.0.differs_only_in_block_direction(before.1, pair)
   require players.differ_only_between(askers.0, askers.1, pair)
   require identical(before.0.published(askers.0.name), some(askers.0))
   require before.0.directory.true_answer(askers.0, friend) is :joinable
@@ -262,7 +270,7 @@ proof fn join_hides_the_blocker(
   }
 }
 
-proof fn split_hides_the_blocker(
+proof fn split_ignores_block_direction(
   before: (Hub, Hub),
   after: (Hub, Hub),
   pair: (Name, Name),
@@ -270,7 +278,7 @@ proof fn split_hides_the_blocker(
   leaver: Name,
   name: Name,
 ) {
-  require before.0.differs_only_in_blocker(before.1, pair)
+  require before.0.differs_only_in_block_direction(before.1, pair)
   require identical(before.0.published(askers.0.name), some(askers.0))
   require identical(before.1.published(askers.0.name), some(askers.1))
   require after.0.has_taken_out(before.0, askers.0, leaver)

@@ -56,7 +56,8 @@ spec fn Hub.has_same_sessions(self, was: Hub, but: Name?) -> Bool {
   }
 }
 
-spec fn Hub.keeps_apart(self, pair: (Name, Name)) -> Bool {
+// The two have a block, or one of them is offline or hasn't published.
+spec fn Hub.is_pair_blocked_or_absent(self, pair: (Name, Name)) -> Bool {
   one = @published(pair.0) else return true
   other = @published(pair.1) else return true
   players.have_a_block(one, other)

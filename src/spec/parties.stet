@@ -134,7 +134,7 @@ spec fn Hub.strands_nobody(self, was: Hub, asker: Name, leaver: Name) -> Bool {
     is_on_good_terms = not was.hides(bystander, asker) and not was.hides(asker, bystander)
     if bystander != asker and was.lists(bystander, party) and is_on_good_terms {
       every member in party {
-        if was.lists(member, party) and not was.keeps_apart((bystander, member)) {
+        if was.lists(member, party) and not was.is_pair_blocked_or_absent((bystander, member)) {
           if member == leaver { @lists(member, [leaver]) } else { @lists(member, rest) }
         }
       }

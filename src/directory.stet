@@ -2,7 +2,7 @@
 //
 // An invisible player isn't listed here at all. An answer is worked out from this and from its own
 // watcher, so it has no way to tell an invisible player from an offline one.
-part spec/directory, proofs/directory
+part spec/directory, proofs/directory, proofs/hidden_player/directory
 
 import shared_state { Table, Visitor }
 import ./joining { Answer }
@@ -121,18 +121,4 @@ fn Directory.absence(self, viewer: Player, name: Name) -> Absence? {
 
   // Anyone can put any name on their list, so that mustn't let them watch a stranger.
   if companion.contacts.has_friend(viewer.name) { :elsewhere } else { :offline }
-}
-
-// **Invisibility.** Whatever an invisible player publishes, and whoever their contacts are, they
-// leave the directory exactly as if they had gone offline. The other claims only compare who is
-// listed. This compares the whole directory, so it also rules out a trace that nothing reads yet,
-// such as a count of hidden players.
-pub fn update_ignores_hidden_player(directory: Directory, player: Player) -> ProofOnly<Bool> {
-  require player.presence.privacy is :invisible
-  claim result
-
-  var hidden = copy directory, gone = copy directory
-  hidden.update(player.name, player)
-  gone.update(player.name, none)
-  proof_only(identical(hidden, gone))
 }

@@ -3,7 +3,7 @@
 //
 // A change only marks answers as stale. Each watcher's own connection works them out again when
 // it's ready to send, so a slow client skips to the latest answers, and holds nobody up.
-part parties, spec/hub, spec/parties, proofs/hub
+part parties, spec/hub, spec/parties, proofs/hub, proofs/hidden_player/hub
 
 import shared_state { SharedState, Table, Tx, Visitor }
 import tasks
@@ -88,12 +88,6 @@ pub fn sign_ins_of(name: Name) -> tasks.Notify { sign_ins.derive_from_text(name)
 fn Hub.player(self, name: Name) -> Player? { (try @sessions.get(name)).player(name) }
 
 // ## Words for the claims
-
-pub spec fn Hub.differs_only_in(self, other: Hub, player: Name) -> Bool {
-  every name: Name {
-    name == player or identical(@published(name), other.published(name))
-  }
-}
 
 // The pair have a block in both hubs, which may differ in who made it and in nothing else. Unless
 // both of them have published, it doesn't matter what they've said about each other.
@@ -301,25 +295,6 @@ pub fn Hub.missing(self, login: Login) -> List<(Name, Absence)>? {
   player = try @player(login.name)
   proof absences_spoil_every_join(self, player)
   @directory.missing(player)
-}
-
-// Whether the player is hidden from the asker, or else is neither with them nor their friend.
-spec fn Hub.is_out_of_sight(self, player: Name, asker: Player) -> Bool {
-  other = @published(player) else return true
-  @hides(player, asker.name)
-    or (other.presence.party != asker.presence.party and not other.contacts.has_friend(asker.name))
-}
-
-// **Invisibility, blocks and strangers.** Take two hubs that differ only in one player, who is out
-// of the asker's sight in each. The same companions are missing from both, for the same reasons.
-pub proof fn missing_ignores_hidden_player(a: Hub, b: Hub, player: Name, asker: Player) {
-  require a.differs_only_in(b, player)
-  require a.is_out_of_sight(player, asker) and b.is_out_of_sight(player, asker)
-  claim a.true_missing(asker) == b.true_missing(asker)
-
-  prove every name: Name { a.true_absence(asker, name) == b.true_absence(asker, name) } by {
-    prove name == player or identical(a.published(name), b.published(name))
-  }
 }
 
 // **Who blocked whom.** The same companions are missing for anyone else, whoever made a block.

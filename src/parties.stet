@@ -176,64 +176,6 @@ fn Hub.move_player(
 
 // ## What a request can't give away
 
-// **Invisibility, and a block on the asker.** Take two hubs that differ only in one player, who in
-// each is offline, or invisible, or has blocked the asker. A request gets the same reply from both.
-pub proof fn replies_ignore_hidden_player(
-  a: Hub,
-  b: Hub,
-  player: Name,
-  asker: Name,
-  change: PartyChange,
-) {
-  require a.differs_only_in(b, player) and asker != player
-  require a.hides(player, asker) and b.hides(player, asker)
-  claim a.refusal(asker, change) == b.refusal(asker, change)
-
-  answers_ignore_hidden_player(a, b, player, asker)
-}
-
-// If it's carried out, everyone else is due the same party line from both. The hubs still differ
-// only in that player, who is as hidden as before, so the notices that follow are alike too.
-pub proof fn moves_ignore_hidden_player(
-  before: (Hub, Hub),
-  after: (Hub, Hub),
-  player: Name,
-  asker: Name,
-  change: PartyChange,
-) {
-  require before.0.differs_only_in(before.1, player) and asker != player
-  require before.0.hides(player, asker) and before.1.hides(player, asker)
-  require before.0.refusal(asker, change) is none
-  require after.0.has_carried_out(before.0, asker, change)
-  require after.1.has_carried_out(before.1, asker, change)
-  claim after.0.differs_only_in(after.1, player)
-  claim every name: Name {
-    if name != player and before.0.is_party_due(name) == before.1.is_party_due(name) {
-      after.0.is_party_due(name) == after.1.is_party_due(name)
-    }
-  }
-
-  claim every watcher: Name {
-    after.0.hides(player, watcher) == before.0.hides(player, watcher)
-      and after.1.hides(player, watcher) == before.1.hides(player, watcher)
-  }
-
-  prove change != :join(player)
-  prove identical(before.0.published(asker), before.1.published(asker))
-  prove every name: Name {
-    if name != player { identical(after.0.published(name), after.1.published(name)) }
-  } by {
-    if before.0.published(asker) is some(sender) {
-      match change {
-        :join(friend) => join_ignores_hidden_player(before, after, sender, friend, name)
-        :leave => split_ignores_hidden_player(before, after, player, sender, asker, name)
-        :remove(companion) =>
-          split_ignores_hidden_player(before, after, player, sender, companion, name)
-      }
-    }
-  }
-}
-
 // **Who blocked whom.** Take two hubs that differ only in which of two players made a block. Any
 // request, even by one of those two, gets the same reply from both.
 pub proof fn replies_ignore_block_direction(

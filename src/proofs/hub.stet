@@ -126,65 +126,6 @@ proof fn joining_makes_a_sound_party(before: Hub, after: Hub, asker: Player, fri
   }
 }
 
-pub proof fn answers_ignore_hidden_player(a: Hub, b: Hub, player: Name, watcher: Name) {
-  require a.differs_only_in(b, player) and watcher != player
-  require a.hides(player, watcher) and b.hides(player, watcher)
-  claim every friend: Name {
-    a.true_answer(watcher, friend) == b.true_answer(watcher, friend)
-  } by {
-    if a.published(watcher) is some(viewer) {
-      directory.answer_ignores_hidden_player(a.directory, b.directory, player, viewer, friend)
-    }
-  }
-}
-
-proof fn join_ignores_hidden_player(
-  before: (Hub, Hub),
-  after: (Hub, Hub),
-  asker: Player,
-  friend: Name,
-  name: Name,
-) {
-  require identical(before.0.published(name), before.1.published(name))
-  require identical(before.0.published(friend), before.1.published(friend))
-  require identical(before.0.published(asker.name), some(asker))
-  require before.0.directory.true_answer(asker, friend) is :joinable
-  require after.0.has_joined(before.0, asker, friend)
-    and after.1.has_joined(before.1, asker, friend)
-  claim identical(after.0.published(name), after.1.published(name))
-
-  unfold before.0.directory.true_answer(asker, friend)
-  if before.0.published(friend) is some(host) {
-    if asker.presence.party.has(name) or host.presence.party.has(name) {
-      prove before.0.published(name) is not none
-    }
-  }
-}
-
-proof fn split_ignores_hidden_player(
-  before: (Hub, Hub),
-  after: (Hub, Hub),
-  player: Name,
-  asker: Player,
-  leaver: Name,
-  name: Name,
-) {
-  require before.0.differs_only_in(before.1, player) and name != player
-  require before.0.hides(player, asker.name) and before.1.hides(player, asker.name)
-  require after.0.has_taken_out(before.0, asker, leaver)
-  require after.1.has_taken_out(before.1, asker, leaver)
-  claim identical(after.0.published(name), after.1.published(name))
-
-  prove identical(before.0.published(name), before.1.published(name))
-  prove every member in asker.presence.party {
-    before.0.could_have_asked(member, asker, name) == before.1.could_have_asked(member, asker, name)
-  } by {
-    prove member == player or identical(before.0.published(member), before.1.published(member))
-  }
-
-  prove before.0.is_skipped(asker, name) == before.1.is_skipped(asker, name)
-}
-
 proof fn absences_spoil_every_join(live: Hub, asker: Player) {
   claim every friend: Name {
     if live.directory.true_answer(asker, friend) is :joinable {

@@ -2,7 +2,10 @@
 //
 // An invisible player isn't listed here at all. An answer is worked out from this and from its own
 // watcher, so it has no way to tell an invisible player from an offline one.
-part spec/directory, proofs/directory, proofs/hidden_player/directory
+part spec/directory
+part proofs/directory
+part proofs/hidden_player/directory
+part proofs/block_direction/directory
 
 import shared_state { Table, Visitor }
 import ./joining { Answer }

@@ -3,7 +3,12 @@
 //
 // A change only marks answers as stale. Each watcher's own connection works them out again when
 // it's ready to send, so a slow client skips to the latest answers, and holds nobody up.
-part parties, spec/hub, spec/parties, proofs/hub, proofs/hidden_player/hub
+part parties
+part spec/hub
+part spec/parties
+part proofs/hub
+part proofs/hidden_player/hub
+part proofs/block_direction/hub
 
 import shared_state { SharedState, Table, Tx, Visitor }
 import tasks
@@ -86,16 +91,6 @@ pub fn check_current(login: Login) {
 pub fn sign_ins_of(name: Name) -> tasks.Notify { sign_ins.derive_from_text(name) }
 
 fn Hub.player(self, name: Name) -> Player? { (try @sessions.get(name)).player(name) }
-
-// ## Words for the claims
-
-// The pair have a block in both hubs, which may differ in who made it and in nothing else. Unless
-// both of them have published, it doesn't matter what they've said about each other.
-pub spec fn Hub.differs_only_in_block_direction(self, other: Hub, pair: (Name, Name)) -> Bool {
-  @is_pair_blocked_or_absent(pair) and other.is_pair_blocked_or_absent(pair) and every name: Name {
-    players.differ_only_between(@published(name), other.published(name), pair)
-  }
-}
 
 // ## Changes
 
@@ -295,18 +290,6 @@ pub fn Hub.missing(self, login: Login) -> List<(Name, Absence)>? {
   player = try @player(login.name)
   proof absences_spoil_every_join(self, player)
   @directory.missing(player)
-}
-
-// **Who blocked whom.** The same companions are missing for anyone else, whoever made a block.
-pub proof fn missing_ignores_block_direction(a: Hub, b: Hub, pair: (Name, Name), asker: Player) {
-  require a.differs_only_in_block_direction(b, pair)
-    and asker.name != pair.0
-    and asker.name != pair.1
-  claim a.true_missing(asker) == b.true_missing(asker)
-
-  prove every name: Name { a.true_absence(asker, name) == b.true_absence(asker, name) } by {
-    prove players.differ_only_between(a.published(name), b.published(name), pair)
-  }
 }
 
 // ## News

@@ -176,55 +176,6 @@ fn Hub.move_player(
 
 // ## What a request can't give away
 
-// **Who blocked whom.** Take two hubs that differ only in which of two players made a block. Any
-// request, even by one of those two, gets the same reply from both.
-pub proof fn replies_ignore_block_direction(
-  a: Hub,
-  b: Hub,
-  pair: (Name, Name),
-  asker: Name,
-  change: PartyChange,
-) {
-  require a.differs_only_in_block_direction(b, pair)
-  claim a.refusal(asker, change) == b.refusal(asker, change)
-
-  answers_ignore_block_direction(a, b, pair, asker)
-}
-
-// If it's carried out, everyone is due the same party line from both. The hubs still differ only in
-// who made the block, so nothing that follows can show it either.
-pub proof fn moves_ignore_block_direction(
-  before: (Hub, Hub),
-  after: (Hub, Hub),
-  pair: (Name, Name),
-  asker: Name,
-  change: PartyChange,
-) {
-  require before.0.differs_only_in_block_direction(before.1, pair)
-  require before.0.refusal(asker, change) is none
-  require after.0.has_carried_out(before.0, asker, change)
-  require after.1.has_carried_out(before.1, asker, change)
-  claim after.0.differs_only_in_block_direction(after.1, pair)
-  claim every name: Name {
-    if before.0.is_party_due(name) == before.1.is_party_due(name) {
-      after.0.is_party_due(name) == after.1.is_party_due(name)
-    }
-  }
-
-  prove players.differ_only_between(before.0.published(asker), before.1.published(asker), pair)
-  prove every name: Name { is_moved_alike(before, after, name) } by {
-    if before.0.published(asker) is some(one) and before.1.published(asker) is some(other) {
-      match change {
-        :join(friend) =>
-          join_ignores_block_direction(before, after, pair, (one, other), friend, name)
-        :leave => split_ignores_block_direction(before, after, pair, (one, other), asker, name)
-        :remove(leaver) =>
-          split_ignores_block_direction(before, after, pair, (one, other), leaver, name)
-      }
-    }
-  }
-}
-
 // **A block by the asker.** Say that a split moves a companion whom the asker has blocked. Then,
 // had the asker been offline, some other member could have made a request that moved them in just
 // the same way.

@@ -1,4 +1,6 @@
 // What the broker knows about a player who is online.
+part proofs/block_direction/players
+
 import ./contacts { Contacts }
 import ./names { Name }
 
@@ -38,21 +40,8 @@ pub fn Player.has_block_with(self, other: Player) -> Bool {
   @contacts.has_blocked(other.name) or other.contacts.has_blocked(@name)
 }
 
-// ## Words for the claims about blocks
-
+// The same, as the claims word it.
 pub spec fn have_a_block(one: Player, other: Player) -> Bool {
   one.contacts.relations.get(other.name) == some(:blocked)
     or other.contacts.relations.get(one.name) == some(:blocked)
-}
-
-// These are one player in two situations, or none in both. All that may differ is what either of
-// the pair has said about the other.
-pub spec fn differ_only_between(a: Player?, b: Player?, pair: (Name, Name)) -> Bool {
-  one = a else return b is none
-  other = b else return false
-  one.name == other.name and identical(one.presence, other.presence) and every name: Name {
-    (one.name, name) == pair
-      or (name, one.name) == pair
-      or one.contacts.relations.get(name) == other.contacts.relations.get(name)
-  }
 }

@@ -3,9 +3,7 @@
 // An invisible player isn't listed here at all. An answer is worked out from this and from its own
 // watcher, so it has no way to tell an invisible player from an offline one.
 part spec/directory
-part proofs/directory
-part proofs/hidden_player/directory
-part proofs/block_direction/directory
+part proofs/in_step/directory, proofs/hidden_player/directory, proofs/block_direction/directory
 
 import shared_state { Table, Visitor }
 import ./joining { Answer }

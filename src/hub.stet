@@ -3,12 +3,8 @@
 //
 // A change only marks answers as stale. Each watcher's own connection works them out again when
 // it's ready to send, so a slow client skips to the latest answers, and holds nobody up.
-part parties
-part spec/hub
-part spec/parties
-part proofs/hub
-part proofs/hidden_player/hub
-part proofs/block_direction/hub
+part parties, spec/hub, spec/parties
+part proofs/parties, proofs/in_step/hub, proofs/hidden_player/hub, proofs/block_direction/hub
 
 import shared_state { SharedState, Table, Tx, Visitor }
 import tasks

@@ -173,52 +173,3 @@ fn Hub.move_player(
   proof only_dependents_change(old self, self, name)
   tx.wake_all(news_for(name))
 }
-
-// ## What a request can't give away
-
-// **A block by the asker.** Say that a split moves a companion whom the asker has blocked. Then,
-// had the asker been offline, some other member could have made a request that moved them in just
-// the same way.
-pub proof fn another_could_have_asked(
-  before: Hub,
-  after: Hub,
-  without_asker: Hub,
-  asker: Player,
-  leaver: Name,
-  blocked: Name,
-) {
-  require identical(before.published(asker.name), some(asker)) and asker.presence.party.has(leaver)
-  require asker.contacts.has_blocked(blocked) and blocked != asker.name
-  require after.has_taken_out(before, asker, leaver) and not after.has_kept(before, blocked)
-  require without_asker.has_same_sessions(before, but: asker.name)
-  require without_asker.sessions.get(asker.name) is none
-  claim after.published(blocked) is some(moved) and any member in asker.presence.party {
-    member != blocked and without_asker.could_move(member, leaver, blocked, moved.presence.party)
-  }
-
-  party = asker.presence.party
-  prove not before.is_skipped(asker, blocked) and before.lists(blocked, party)
-  if after.published(blocked) is some(moved) {
-    prove every member in party {
-      if before.could_have_asked(member, asker, blocked) {
-        without_asker.could_move(member, leaver, blocked, moved.presence.party)
-      }
-    } by {
-      if before.could_have_asked(member, asker, blocked) {
-        prove without_asker.published(member) is some(other) and other.presence.party == party
-        prove without_asker.lists(blocked, party)
-      }
-    }
-  }
-}
-
-// This member's request to take the leaver out would be accepted, and would give the companion
-// that list and a party line.
-spec fn Hub.could_move(self, member: Name, leaver: Name, companion: Name, to: [Name]) -> Bool {
-  change: PartyChange = if member == leaver { :leave } else { :remove(leaver) }
-  @refusal(member, change) is none and every outcome: Hub {
-    if outcome.has_carried_out(self, member, change) {
-      outcome.has_moved(self, companion, to, none)
-    }
-  }
-}

@@ -1,4 +1,4 @@
-// What a watcher should be told about a friend, as the claims word it.
+// What a watcher should be told about a friend, and whom that depends on, as the claims word it.
 part of directory
 
 pub spec fn Directory.listed(self, name: Name) -> Player? { @visible.get(name) }
@@ -27,4 +27,15 @@ pub spec fn Directory.true_answer(self, watcher: Player, name: Name) -> Answer {
   if host.presence.party == watcher.presence.party { return :together }
   if not @is_party_confirmed(watcher) or not @is_party_confirmed(host) { return :unavailable }
   joining.verdict(@members(watcher), @members(host))
+}
+
+// Whether the player called `member` is visible, and is in the watcher's party or in the party of a
+// friend who lets the watcher see them.
+pub spec fn Directory.takes_part(self, member: Name, watcher: Player, friend: Name) -> Bool {
+  player = @listed(member) else return false
+  party = player.presence.party
+  party == watcher.presence.party
+    or (@listed(friend) is some(host)
+      and host.presence.party == party
+      and host.contacts.relations.get(watcher.name) == some(:friend))
 }

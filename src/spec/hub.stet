@@ -1,4 +1,4 @@
-// The words for claims about the hub's sessions, its answers and its missing companions.
+// The words for claims about the hub's sessions, answers, missing companions and marks.
 part of hub
 
 // ## Sessions
@@ -98,4 +98,40 @@ spec fn Hub.true_absence(self, asker: Player, name: Name) -> Absence? {
   if @lists(name, asker.presence.party) { return none }
   relation = @sessions.get(name)?.contacts.relations.get(asker.name)
   if relation == some(:friend) { :elsewhere } else { :offline }
+}
+
+// ## Marking answers as stale
+
+// Whether a change to the player called `name` could change this answer.
+spec fn Hub.depends_on(self, watcher: Name, friend: Name, name: Name) -> Bool {
+  @published(watcher) is some(player)
+    and player.contacts.has_friend(friend)
+    and (watcher == name or @directory.takes_part(name, player, friend))
+}
+
+spec fn Hub.only_adds_marks(self, was: Hub) -> Bool {
+  identical(self, Hub { ..was, stale: @stale }) and @keeps_marks(was)
+}
+
+spec fn Hub.keeps_marks(self, was: Hub) -> Bool {
+  every watcher: Name {
+    every friend: Name {
+      if was.is_stale(watcher, friend) { @is_stale(watcher, friend) }
+    }
+  }
+}
+
+spec fn Hub.has_marked(self, member: Player, friend: Name) -> Bool {
+  is_seen = member.is_visible() and @is_watching(friend, member.name)
+  @is_stale(member.name, friend) and (not is_seen or @is_stale(friend, member.name))
+}
+
+spec fn Hub.has_marked_party(self, party: [Name]) -> Bool {
+  every name: Name {
+    if @published(name) is some(member) and member.presence.party == party {
+      every friend: Name {
+        if member.contacts.has_friend(friend) { @has_marked(member, friend) }
+      }
+    }
+  }
 }

@@ -1,16 +1,5 @@
-// Which players an answer can depend on.
+// Why an answer only changes when a player who takes part in it does.
 part of directory
-
-// Whether the player called `member` is visible, and is in the watcher's party or in the party of a
-// friend who lets the watcher see them.
-pub spec fn Directory.takes_part(self, member: Name, watcher: Player, friend: Name) -> Bool {
-  player = @listed(member) else return false
-  party = player.presence.party
-  party == watcher.presence.party
-    or (@listed(friend) is some(host)
-      and host.presence.party == party
-      and host.contacts.relations.get(watcher.name) == some(:friend))
-}
 
 // A change to one player can only change the answers that they take part in, before or after it.
 pub proof fn only_participants_change_an_answer(
@@ -36,15 +25,6 @@ pub proof fn only_participants_change_an_answer(
   }
 }
 
-pub proof fn same_listings_same_answer(a: Directory, b: Directory, watcher: Player, friend: Name) {
-  require every name: Name { identical(a.listed(name), b.listed(name)) }
-  claim a.true_answer(watcher, friend) == b.true_answer(watcher, friend)
-
-  prove identical(a.members(watcher), b.members(watcher))
-
-  if a.listed(friend) is some(host) { prove identical(a.members(host), b.members(host)) }
-}
-
 proof fn only_members_change_a_party(
   before: Directory,
   after: Directory,
@@ -61,4 +41,13 @@ proof fn only_members_change_a_party(
   claim if before.is_party_confirmed(player) {
     identical(before.members(player), after.members(player))
   }
+}
+
+pub proof fn same_listings_same_answer(a: Directory, b: Directory, watcher: Player, friend: Name) {
+  require every name: Name { identical(a.listed(name), b.listed(name)) }
+  claim a.true_answer(watcher, friend) == b.true_answer(watcher, friend)
+
+  prove identical(a.members(watcher), b.members(watcher))
+
+  if a.listed(friend) is some(host) { prove identical(a.members(host), b.members(host)) }
 }

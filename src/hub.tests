@@ -4,7 +4,7 @@ import tasks
 import ./board { Board }
 import ./connections
 import ./contacts { Relation, max_friends }
-import ./model { Group, Look, Person, Who, maps_of }
+import ./model { Group, Look, Model, Person, Who }
 import ./players { Mode, Privacy, max_party_size }
 
 type Step =
@@ -21,7 +21,7 @@ type Steps = List<Step> where it.size <= 24
 
 // A Hub, with the people who use it and what each connection has been told.
 type World {
-  people: Map<Who, Person>,
+  model: Model = Model(),
   hub: Hub = Hub {},
   logins: Map<Who, Login> = Map(),
   boards: Map<Who, Board> = Map(),
@@ -29,7 +29,7 @@ type World {
 }
 
 fn World.new() -> World {
-  var world = World { people: model.first_people() }
+  var world = World {}
   for who in Who.all { world.play(:reconnect(who)) }
   world
 }
@@ -43,9 +43,9 @@ fn publication_of(person: Person) -> Publication {
   presence = Presence {
     party: person.party.map(who => who.player_name()).sorted(),
     mode: Mode { name: person.mode.name, places: person.mode.places },
-    version: if person.look is :old_version { "1" } else { "2" },
-    maps: Set.of(maps_of(person.look)),
-    privacy: if person.look is :privacy(choice) { choice } else { :open },
+    version: person.version(),
+    maps: Set.of(person.maps()),
+    privacy: person.privacy(),
   }
 
   Publication { presence: Frozen.of(presence) }
@@ -53,8 +53,8 @@ fn publication_of(person: Person) -> Publication {
 
 fn World.publish(edit self, who: Who) {
   var tx = Tx.for_test()
-  if @people[who].is_online {
-    @hub.publish(edit tx, @logins[who], publication_of(@people[who]))
+  if @model.is_online(who) {
+    @hub.publish(edit tx, @logins[who], publication_of(@model.people[who]))
   }
 }
 
@@ -73,47 +73,46 @@ fn World.play(edit self, step: Step) {
   match step {
     :regroup(group) => for who in group { @play(:claim_party(who, group)) }
     :claim_party(who, group) => {
-      @people[who].party = Set.of(group + [who])
+      @model.people[who].party = Set.of(group + [who])
       @publish(who)
     }
     :change_look(who, look) => {
-      @people[who].set_look(look)
+      @model.people[who].set_look(look)
       @publish(who)
     }
     :relate(who, other, latest) => {
       if who == other { return }
-      @people[who].relations.swap_remove(other)
-      if latest is some(relation) { @people[who].relations[other] = relation }
-      @hub.set_contacts(edit tx, who.player_name(), contacts_of(@people[who]))
+      @model.people[who].relations.swap_remove(other)
+      if latest is some(relation) { @model.people[who].relations[other] = relation }
+      @hub.set_contacts(edit tx, who.player_name(), contacts_of(@model.people[who]))
     }
     :disconnect(who) => {
-      @people[who].is_online = false
+      @model.set_online(who, false)
       @hub.sign_out(edit tx, @logins[who])
     }
     :reconnect(who) => {
-      @people[who].is_online = true
-      @people[who].was_moved = false
-      @logins[who] = @hub.sign_in(edit tx, who.player_name(), contacts_of(@people[who]))
+      @model.set_online(who, true)
+      @logins[who] = @hub.sign_in(edit tx, who.player_name(), contacts_of(@model.people[who]))
       @boards[who] = Board()
       @publish(who)
     }
-    :join(who, friend) => if @people[who].is_online {
-      expect @ask(who, :join(friend.player_name())) == model.join(edit @people, who, friend)
+    :join(who, friend) => if @model.is_online(who) {
+      expect @ask(who, :join(friend.player_name())) == @model.join(who, friend)
     }
-    :remove(who, companion) => if @people[who].is_online {
+    :remove(who, companion) => if @model.is_online(who) {
       change: PartyChange = if companion is some(other) {
         :remove(other.player_name())
       } else {
         :leave
       }
 
-      expect @ask(who, change) == model.remove(edit @people, who, companion)
+      expect @ask(who, change) == @model.remove(who, companion)
     }
   }
 }
 
 fn World.notices(edit self, who: Who) -> List<(Name, Answer)> {
-  if not @people[who].is_online { return [] }
+  if not @model.is_online(who) { return [] }
   news = @hub.take_news(@logins[who])
   @boards[who].catch_up(news)
 }
@@ -128,21 +127,26 @@ fn World.missing(self, who: Who) -> Text {
   "ok" + absent.map(((name, absence)) => " {name}={absence.name}").join("")
 }
 
+// Has a player read all that they're due and ask who is missing, and compares that with the model.
+fn World.expect_as_modeled(edit self, watcher: Who) {
+  expect @party_line(watcher) == @model.due_party(watcher)
+  expect @notices(watcher) == @model.due_notices(watcher)
+  expect @missing(watcher) == @model.missing(watcher)
+}
+
+fn World.expect_all_as_modeled(edit self) {
+  for watcher in @model.online() { @expect_as_modeled(watcher) }
+}
+
 // ## Tests
 
 test "each watcher is told exactly the changes in the model's answers" (steps: Steps, slow: Who) {
-  var world = World(), told = Map<(Who, Who), Answer>()
+  var world = World()
   for index, step in steps {
     world.play(step)
-    if step is :reconnect(who) { told.retain((pair, _) => pair.0 != who) }
-    for watcher in Who.all {
+    for watcher in world.model.online() {
       // One watcher falls behind, and catches up only now and then.
-      if not world.people[watcher].is_online or (watcher == slow and index % 4 != 3) { continue }
-
-      changes = model.due_notices(world.people, watcher, edit told)
-      expect world.party_line(watcher) == world.people[watcher].due_party()
-      expect world.notices(watcher) == changes
-      expect world.missing(watcher) == model.missing(world.people, watcher)
+      if watcher != slow or index % 4 == 3 { world.expect_as_modeled(watcher) }
     }
   }
 }
@@ -163,15 +167,11 @@ fn oddities(who: Who) -> List<Step> {
 
 // Generated histories seldom have two of these in one party.
 test "a party request agrees with the model, whatever has become of the companions" {
-  var world = World(), told = Map<(Who, Who), Answer>()
+  var world = World()
   request = each(Step.remove(:ann, none), :remove(:ann, :bo), :join(:ann, :di), :join(:di, :ann))
   for step in [Step.regroup([:ann, :bo, :cy]), each(oddities(:bo)), each(oddities(:cy)), request] {
     world.play(step)
-    for watcher in Who.all.filter(who => world.people[who].is_online) {
-      expect world.party_line(watcher) == world.people[watcher].due_party()
-      expect world.notices(watcher) == model.due_notices(world.people, watcher, edit told)
-      expect world.missing(watcher) == model.missing(world.people, watcher)
-    }
+    world.expect_all_as_modeled()
   }
 }
 
@@ -190,7 +190,7 @@ test "nobody can tell an invisible player from an offline one" (before: Steps, a
     )
     if step is not :reconnect(:ann) { gone.play(step) }
     for watcher in [Who.bo, :cy, :di, :eve] {
-      if not gone.people[watcher].is_online { continue }
+      if not gone.model.is_online(watcher) { continue }
       expect hiding.hub.has_news(hiding.logins[watcher]) == gone.hub.has_news(gone.logins[watcher])
       expect hiding.last_replies.get(watcher) == gone.last_replies.get(watcher)
       expect hiding.party_line(watcher) == gone.party_line(watcher)
@@ -225,7 +225,11 @@ test "a connection that has been replaced can't touch the new one" {
   world.play(:reconnect(:ann))
   _ = world.notices(:bo)
 
-  expect world.hub.publish(edit tx, replaced, publication_of(world.people[:bo])) fails VoidLogin {}
+  expect world.hub.publish(
+    edit tx,
+    replaced,
+    publication_of(world.model.people[:bo]),
+  ) fails VoidLogin {}
   expect world.hub.take_news(replaced) fails VoidLogin {}
   expect world.hub.take_party(replaced) fails VoidLogin {}
   expect world.hub.missing(replaced) fails VoidLogin {}
@@ -248,7 +252,7 @@ type Troubles = List<Trouble> where it.size <= 6
 fn troubled_party(members: [Who], troubles: [Trouble]) -> World {
   var world = World()
   for who in members {
-    world.people[who].party = Set.of(members)
+    world.model.people[who].party = Set.of(members)
     world.publish(who)
   }
 
@@ -261,7 +265,7 @@ fn troubled_party(members: [Who], troubles: [Trouble]) -> World {
     })
   }
 
-  for who in Who.all { _ = world.notices(who) }
+  world.expect_all_as_modeled()
   world
 }
 
@@ -270,7 +274,7 @@ fn split(sender: Who, leaver: Who) -> Step {
 }
 
 fn World.expect_same_news(edit self, edit other: World, watcher: Who) {
-  if not @people[watcher].is_online { return }
+  if not @model.is_online(watcher) { return }
   expect @last_replies.get(watcher) == other.last_replies.get(watcher)
   expect @party_line(watcher) == other.party_line(watcher)
   expect @notices(watcher) == other.notices(watcher)
@@ -279,17 +283,11 @@ fn World.expect_same_news(edit self, edit other: World, watcher: Who) {
 test "a split agrees with the model, whatever the party's troubles" (troubles: Troubles) {
   members = Who.all.first_items(each(2, 3, 4, 5))
   start = troubled_party(members, troubles)
-  var read = Map<(Who, Who), Answer>()
-  for watcher in Who.all { _ = model.due_notices(start.people, watcher, edit read) }
-
   for sender in members {
     for leaver in members {
-      var world = copy start, told = copy read
+      var world = copy start
       world.play(split(sender, leaver))
-      for watcher in Who.all.filter(who => world.people[who].is_online) {
-        expect world.party_line(watcher) == world.people[watcher].due_party()
-        expect world.notices(watcher) == model.due_notices(world.people, watcher, edit told)
-      }
+      world.expect_all_as_modeled()
     }
   }
 }
@@ -330,7 +328,7 @@ fn World.play_alike(edit self, edit other: World, step: Step) {
   if step is :relate(:bo, :cy, _) | :relate(:cy, :bo, _) { return }  // The block has to last.
   @play(step)
   other.play(step)
-  for watcher in [Who.ann, :di, :eve].filter(who => @people[who].is_online) {
+  for watcher in [Who.ann, :di, :eve].filter(who => @model.is_online(who)) {
     @expect_same_news(edit other, watcher)
     expect @missing(watcher) == other.missing(watcher)
   }
@@ -376,9 +374,7 @@ test "who is missing agrees with the model, whatever the party's troubles" (trou
   var world = troubled_party(Who.all, troubles)
   world.play(:relate(:bo, :ann, none))
   world.play(:relate(:ann, :cy, none))
-  for who in Who.all.filter(who => world.people[who].is_online) {
-    expect world.missing(who) == model.missing(world.people, who)
-  }
+  world.expect_all_as_modeled()
 }
 
 // ## What a change costs

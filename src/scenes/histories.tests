@@ -1,7 +1,7 @@
 // Plays generated histories on the whole broker, and compares every line with the model.
 import server/scenarios { close, power_loss, start, wait }
-import ../contacts { Action, Relation }
-import ../model { Group, Look, Person, Told, Who }
+import ../contacts { Action }
+import ../model { Group, Look, Model, Person, Who }
 import ../main { with_server }
 import ./clients { publish, send, sign_in }
 
@@ -20,33 +20,31 @@ type Move =
 
 type Moves = List<Move> where it.size <= 12
 
-type Game { people: Map<Who, Person>, told: Told = Map() }
+type Game { model: Model = Model() }
 
 fn publish_line(person: Person, keeps_party: Bool = false) -> Text {
   publish(
     party: if keeps_party { "*" } else { person.party.map(who => "{who.name}").join(",") },
     mode: person.mode.name,
-    version: if person.look is :old_version { "1" } else { "2" },
-    maps: model.maps_of(person.look).join(","),
-    privacy: if person.look is :privacy(choice) { choice.name } else { "open" },
+    version: person.version(),
+    maps: person.maps().join(","),
+    privacy: person.privacy().name,
   )
 }
 
 // The lines that a player is due. One who is offline or hasn't published gets none.
 fn Game.due(edit self, who: Who) -> List<Text> {
-  if not @people[who].is_online { return [] }
+  if not @model.is_online(who) { return [] }
   var lines = List<Text>()
-  if @people[who].due_party() is some(line) { lines.push(line) }
-  for (name, answer) in model.due_notices(@people, who, edit @told) {
-    lines.push("notice {name} {answer.name}")
-  }
+  if @model.due_party(who) is some(line) { lines.push(line) }
+  for (name, answer) in @model.due_notices(who) { lines.push("notice {name} {answer.name}") }
 
   lines
 }
 
 fn Game.check_everyone(edit self) {
   for who in Who.all {
-    if @people[who].is_online {
+    if @model.is_online(who) {
       expect send(who.name, "ping") == (@due(who) + ["ok"]).join("\n")
     }
   }
@@ -58,65 +56,43 @@ fn Game.request(edit self, who: Who, line: Str, reply: Text = "ok") {
 }
 
 fn Game.publish(edit self, who: Who) {
-  if @people[who].is_online { @request(who, publish_line(@people[who])) }
-}
-
-// Makes a change of contacts in the model, and returns the reply that README.md gives for it.
-fn Game.relate(edit self, who: Who, action: Action, other: Who) -> Text {
-  if who == other { return "error yourself" }
-  edit relations = @people[who].relations
-  match (action, relations.get(other)) {
-    (:friend, some(:blocked)) => return "error blocked_by_you"
-    (:friend, _) => relations[other] = :friend
-    (:block, _) => relations[other] = :blocked
-    (:unfriend, some(:friend)) | (:unblock, some(:blocked)) => _ = relations.swap_remove(other)
-    (:unfriend | :unblock, _) => {}
-  }
-
-  "ok"
-}
-
-fn Game.listing(self, who: Who, relation: Relation) -> Text {
-  listed = Who.all.filter(other => @people[who].relations.get(other) == relation)
-  "ok" + listed.map(other => " {other.name}").join("")
+  if @model.is_online(who) { @request(who, publish_line(@model.people[who])) }
 }
 
 fn Game.disconnect(edit self, who: Who) {
-  if @people[who].is_online { close(who.name) }
-  @people[who].is_online = false
-  @people[who].was_moved = false
-  @told.retain((pair, _) => pair.0 != who)
+  if @model.is_online(who) { close(who.name) }
+  @model.set_online(who, false)
 }
 
 fn Game.play(edit self, move: Move) {
   match move {
     :regroup(group) => for who in group {
-      @people[who].party = Set.of(group)
+      @model.people[who].party = Set.of(group)
       @publish(who)
     }
     :change_look(who, look) => {
-      @people[who].set_look(look)
+      @model.people[who].set_look(look)
       @publish(who)
     }
-    :keep_party(who, look) => if @people[who].is_online {
-      @people[who].set_look(look)
-      @request(who, publish_line(@people[who], keeps_party: true))
+    :keep_party(who, look) => if @model.is_online(who) {
+      @model.people[who].set_look(look)
+      @request(who, publish_line(@model.people[who], keeps_party: true))
     }
-    :join(who, friend) => if @people[who].is_online {
-      reply = model.join(edit @people, who, friend)
+    :join(who, friend) => if @model.is_online(who) {
+      reply = @model.join(who, friend)
       @request(who, "join {friend.name}", reply)
     }
-    :remove(who, companion) => if @people[who].is_online {
-      reply = model.remove(edit @people, who, companion)
+    :remove(who, companion) => if @model.is_online(who) {
+      reply = @model.remove(who, companion)
       @request(who, if companion is some(other) { "remove {other.name}" } else { "leave" }, reply)
     }
     :ask(who, action, other) => {
-      if not @people[who].is_online { sign_in(who.name) }
-      reply = @relate(who, action, other)
+      if not @model.is_online(who) { sign_in(who.name) }
+      reply = @model.change_contact(who, action, other)
       @request(who, "{action.name} {other.name}", reply)
-      @request(who, "friends", @listing(who, :friend))
-      @request(who, "blocks", @listing(who, :blocked))
-      if not @people[who].is_online { close(who.name) }
+      @request(who, "friends", @model.list_contacts(who, :friend))
+      @request(who, "blocks", @model.list_contacts(who, :blocked))
+      if not @model.is_online(who) { close(who.name) }
     }
     :disconnect(who) => {
       @disconnect(who)
@@ -126,7 +102,7 @@ fn Game.play(edit self, move: Move) {
     :reconnect(who) => {
       @play(:disconnect(who))
       sign_in(who.name)
-      @people[who].is_online = true
+      @model.set_online(who, true)
       @publish(who)
     }
     :power_cut => {
@@ -143,11 +119,10 @@ fn Game.play(edit self, move: Move) {
 test "every line that the broker sends is the one that the model expects" (moves: Moves) {
   set_time_limit(120s)
   with_server(() => {
-    var game = Game { people: model.first_people() }
+    var game = Game {}
     for who in Who.all {
-      game.people[who].is_online = false
       sign_in(who.name)
-      for friend, _ in game.people[who].relations {
+      for friend, _ in game.model.people[who].relations {
         expect send(who.name, "friend {friend.name}") == "ok"
       }
 
@@ -157,9 +132,7 @@ test "every line that the broker sends is the one that the model expects" (moves
     for who in Who.all { game.play(:reconnect(who)) }
     for move in moves {
       game.play(move)
-      for who in Who.all.filter(who => game.people[who].is_online) {
-        expect send(who.name, "missing") == model.missing(game.people, who)
-      }
+      for who in game.model.online() { expect send(who.name, "missing") == game.model.missing(who) }
     }
   })
 }

@@ -3,35 +3,19 @@ import shared_state
 import tasks
 import ./board { Board }
 import ./connections
-import ./contacts { Relation, max_friends }
-import ./model { Group, Look, Model, Person, Who }
+import ./contacts { Action, Relation, max_friends }
+import ./model { Model, Person, Who }
+import ./moves { Level, Move, play }
 import ./players { Mode, Privacy, max_party_size }
 
-type Step =
-  | regroup(Group)           // Each of these publishes the group as their party.
-  | claim_party(Who, Group)  // Only one does.
-  | change_look(Who, Look)
-  | relate(Who, Who, Relation?)
-  | disconnect(Who)
-  | reconnect(Who)
-  | join(Who, Who)
-  | remove(Who, Who?)  // With none, they leave.
+type Moves = List<Move> where it.size <= 30
 
-type Steps = List<Step> where it.size <= 24
-
-// A Hub, with the people who use it and what each connection has been told.
-type World {
-  model: Model = Model(),
+// A Hub, with what each player's connection holds.
+type HubLevel {
   hub: Hub = Hub {},
   logins: Map<Who, Login> = Map(),
   boards: Map<Who, Board> = Map(),
   last_replies: Map<Who, Text> = Map(),
-}
-
-fn World.new() -> World {
-  var world = World {}
-  for who in Who.all { world.play(:reconnect(who)) }
-  world
 }
 
 fn contacts_of(person: Person) -> Frozen<Contacts> {
@@ -39,91 +23,98 @@ fn contacts_of(person: Person) -> Frozen<Contacts> {
   Frozen.of(Contacts { relations: Map.of_pairs(pairs) })
 }
 
-fn publication_of(person: Person) -> Publication {
+// With `party=*`, the request itself lists only the player.
+fn publication_of(who: Who, person: Person, keeps_party: Bool) -> Publication {
+  members: Set<Who> = if keeps_party { Set.of([who]) } else { person.party }
   presence = Presence {
-    party: person.party.map(who => who.player_name()).sorted(),
+    party: members.map(member => member.player_name()).sorted(),
     mode: Mode { name: person.mode.name, places: person.mode.places },
     version: person.version(),
     maps: Set.of(person.maps()),
     privacy: person.privacy(),
   }
 
-  Publication { presence: Frozen.of(presence) }
+  Publication { presence: Frozen.of(presence), keeps_party }
 }
 
-fn World.publish(edit self, who: Who) {
-  var tx = Tx.for_test()
-  if @model.is_online(who) {
-    @hub.publish(edit tx, @logins[who], publication_of(@model.people[who]))
-  }
-}
-
-fn World.ask(edit self, who: Who, change: PartyChange) -> Text {
-  var tx = Tx.for_test(), reply = "ok"
-  @hub.change_party(edit tx, @logins[who], change) catch PartyRefusal(reason) {
-    reply = "error {reason.word()}"
+HubLevel is Level {
+  // This replaces any earlier connection.
+  fn sign_in(edit self, edit model: Model, who: Who) {
+    var tx = Tx.for_test()
+    @logins[who] = @hub.sign_in(edit tx, who.player_name(), contacts_of(model.people[who]))
+    @boards[who] = Board()
   }
 
-  @last_replies[who] = reply
-  reply
-}
+  fn sign_out(edit self, edit _model: Model, who: Who) {
+    var tx = Tx.for_test()
+    @hub.sign_out(edit tx, @logins[who])
+  }
 
-fn World.play(edit self, step: Step) {
-  var tx = Tx.for_test()
-  match step {
-    :regroup(group) => for who in group { @play(:claim_party(who, group)) }
-    :claim_party(who, group) => {
-      @model.people[who].party = Set.of(group + [who])
-      @publish(who)
-    }
-    :change_look(who, look) => {
-      @model.people[who].set_look(look)
-      @publish(who)
-    }
-    :relate(who, other, latest) => {
-      if who == other { return }
-      @model.people[who].relations.swap_remove(other)
-      if latest is some(relation) { @model.people[who].relations[other] = relation }
-      @hub.set_contacts(edit tx, who.player_name(), contacts_of(@model.people[who]))
-    }
-    :disconnect(who) => {
-      @model.set_online(who, false)
-      @hub.sign_out(edit tx, @logins[who])
-    }
-    :reconnect(who) => {
-      @model.set_online(who, true)
-      @logins[who] = @hub.sign_in(edit tx, who.player_name(), contacts_of(@model.people[who]))
-      @boards[who] = Board()
-      @publish(who)
-    }
-    :join(who, friend) => if @model.is_online(who) {
-      expect @ask(who, :join(friend.player_name())) == @model.join(who, friend)
-    }
-    :remove(who, companion) => if @model.is_online(who) {
-      change: PartyChange = if companion is some(other) {
-        :remove(other.player_name())
-      } else {
-        :leave
+  fn restart(edit self) { @hub = Hub {} }
+
+  fn publish(edit self, edit model: Model, who: Who, keeps_party: Bool) {
+    var tx = Tx.for_test()
+    publication = publication_of(who, model.people[who], keeps_party)
+    expect @hub.publish(edit tx, @logins[who], publication) succeeds
+  }
+
+  fn change_party(edit self, edit _model: Model, who: Who, change: PartyChange, reply: Text) {
+    var tx = Tx.for_test(), given = "ok"
+    @hub.change_party(edit tx, @logins[who], change) catch e {
+      given = match e {
+        PartyRefusal(reason) => "error {reason.word()}"
+        VoidLogin(_) => panic("only a player who is online makes a party request")
       }
-
-      expect @ask(who, change) == @model.remove(who, companion)
     }
+
+    expect given == reply
+    @last_replies[who] = given
+  }
+
+  // The rules for contacts aren't the hub's, so it's just given the model's.
+  fn change_contact(
+    edit self,
+    edit model: Model,
+    who: Who,
+    _action: Action,
+    _other: Who,
+    _reply: Text,
+  ) {
+    @set_contacts(who, model.people[who])
   }
 }
+
+fn HubLevel.set_contacts(edit self, who: Who, person: Person) {
+  var tx = Tx.for_test()
+  @hub.set_contacts(edit tx, who.player_name(), contacts_of(person))
+}
+
+// A Hub, beside the model of it.
+type World { model: Model = Model(), level: HubLevel = HubLevel {} }
+
+fn World.new() -> World {
+  var world = World {}
+  for who in Who.all { world.play(:reconnect(who)) }
+  world
+}
+
+fn World.play(edit self, move: Move) { play(edit @model, edit @level, move) }
+
+fn World.has_news(self, who: Who) -> Bool { @level.hub.has_news(@level.logins[who]) }
 
 fn World.notices(edit self, who: Who) -> List<(Name, Answer)> {
   if not @model.is_online(who) { return [] }
-  news = @hub.take_news(@logins[who])
-  @boards[who].catch_up(news)
+  news = @level.hub.take_news(@level.logins[who])
+  @level.boards[who].catch_up(news)
 }
 
 fn World.party_line(edit self, who: Who) -> Text? {
-  now = try @hub.take_party(@logins[who])
+  now = try @level.hub.take_party(@level.logins[who])
   "party {now.party.join(",")} {now.mode.name}"
 }
 
 fn World.missing(self, who: Who) -> Text {
-  absent = @hub.missing(@logins[who]) else panic("everyone who is online has published")
+  absent = @level.hub.missing(@level.logins[who]) else panic("everyone who is online has published")
   "ok" + absent.map(((name, absence)) => " {name}={absence.name}").join("")
 }
 
@@ -140,10 +131,10 @@ fn World.expect_all_as_modeled(edit self) {
 
 // ## Tests
 
-test "each watcher is told exactly the changes in the model's answers" (steps: Steps, slow: Who) {
+test "each watcher is told exactly the changes in the model's answers" (moves: Moves, slow: Who) {
   var world = World()
-  for index, step in steps {
-    world.play(step)
+  for index, move in moves {
+    world.play(move)
     for watcher in world.model.online() {
       // One watcher falls behind, and catches up only now and then.
       if watcher != slow or index % 4 == 3 { world.expect_as_modeled(watcher) }
@@ -151,8 +142,8 @@ test "each watcher is told exactly the changes in the model's answers" (steps: S
   }
 }
 
-// Each way that a member of Ann's party can stand out from it, and one step that changes nothing.
-fn oddities(who: Who) -> List<Step> {
+// Each way that a member of Ann's party can stand out from it, and one move that changes nothing.
+fn oddities(who: Who) -> List<Move> {
   [
     :change_look(who, :usual),
     :change_look(who, :privacy(:invisible)),
@@ -160,39 +151,55 @@ fn oddities(who: Who) -> List<Step> {
     :claim_party(who, []),
     :claim_party(who, [:ann]),
     :claim_party(who, [:bo, :cy]),
-    :relate(:ann, who, :blocked),
-    :relate(who, :ann, :blocked),
+    :change_contact(:ann, :block, who),
+    :change_contact(who, :block, :ann),
   ]
 }
 
 // Generated histories seldom have two of these in one party.
 test "a party request agrees with the model, whatever has become of the companions" {
   var world = World()
-  request = each(Step.remove(:ann, none), :remove(:ann, :bo), :join(:ann, :di), :join(:di, :ann))
-  for step in [Step.regroup([:ann, :bo, :cy]), each(oddities(:bo)), each(oddities(:cy)), request] {
-    world.play(step)
+  request = each(Move.remove(:ann, none), :remove(:ann, :bo), :join(:ann, :di), :join(:di, :ann))
+  for move in [Move.regroup([:ann, :bo, :cy]), each(oddities(:bo)), each(oddities(:cy)), request] {
+    world.play(move)
     world.expect_all_as_modeled()
   }
 }
 
+// No one move does this, but the hub can fall behind the store and get two changes at once.
+test "the hub follows a block that becomes a friendship in one change" {
+  var world = World()
+  world.play(:regroup(each([], [:ann, :bo], [:bo, :cy], [:ann, :cy], [:ann, :bo, :cy])))
+  world.play(:change_contact(:ann, :block, :bo))
+  world.expect_all_as_modeled()
+
+  world.model.people[:ann].relations[:bo] = :friend
+  world.level.set_contacts(:ann, world.model.people[:ann])
+  world.expect_all_as_modeled()
+}
+
 // Ann goes invisible in one world, and carries on playing. In the other she leaves at that moment.
-test "nobody can tell an invisible player from an offline one" (before: Steps, after: Steps) {
+test "nobody can tell an invisible player from an offline one" (before: Moves, after: Moves) {
   var hiding = World()
-  for step in before { hiding.play(step) }
+  for move in before { hiding.play(move) }
   var gone = copy hiding
   hiding.play(:change_look(:ann, :privacy(:invisible)))
   gone.play(:disconnect(:ann))
 
-  for step in after {
+  for move in after {
     // She may do anything but become visible.
-    hiding.play(
-      if step is :change_look(:ann, _) { :change_look(:ann, :privacy(:invisible)) } else { step }
-    )
-    if step is not :reconnect(:ann) { gone.play(step) }
+    hiding.play(match move {
+      :change_look(:ann, _) => :change_look(:ann, :privacy(:invisible))
+      :keep_party(:ann, _) => :keep_party(:ann, :privacy(:invisible))
+      else => move
+    })
+
+    if move is not :reconnect(:ann) { gone.play(move) }
+    if move is :power_cut { gone.play(:disconnect(:ann)) }
     for watcher in [Who.bo, :cy, :di, :eve] {
       if not gone.model.is_online(watcher) { continue }
-      expect hiding.hub.has_news(hiding.logins[watcher]) == gone.hub.has_news(gone.logins[watcher])
-      expect hiding.last_replies.get(watcher) == gone.last_replies.get(watcher)
+      expect hiding.has_news(watcher) == gone.has_news(watcher)
+      expect hiding.level.last_replies.get(watcher) == gone.level.last_replies.get(watcher)
       expect hiding.party_line(watcher) == gone.party_line(watcher)
       expect hiding.notices(watcher) == gone.notices(watcher)
       expect hiding.missing(watcher) == gone.missing(watcher)
@@ -203,41 +210,38 @@ test "nobody can tell an invisible player from an offline one" (before: Steps, a
 test "an invisible player's friends aren't woken by her companion" {
   var world = World()
   world.play(:regroup([:ann, :bo]))
-  world.play(:relate(:bo, :cy, none))
+  world.play(:change_contact(:bo, :unfriend, :cy))
   world.play(:change_look(:ann, :privacy(:invisible)))
   _ = world.notices(:cy)
 
   world.play(:change_look(:bo, :other_map))
-  expect not world.hub.has_news(world.logins[:cy])
+  expect not world.has_news(:cy)
 }
 
 test "contacts that haven't changed wake nobody" {
   var world = World()
   for who in Who.all { _ = world.notices(who) }
 
-  world.play(:relate(:ann, :bo, :friend))
-  expect not world.hub.has_news(world.logins[each(Who.all)])
+  world.play(:change_contact(:ann, :friend, :bo))
+  expect not world.has_news(each(Who.all))
 }
 
 test "a connection that has been replaced can't touch the new one" {
   var world = World(), tx = Tx.for_test()
-  replaced = copy world.logins[:ann]
+  replaced = copy world.level.logins[:ann]
   world.play(:reconnect(:ann))
   _ = world.notices(:bo)
 
-  expect world.hub.publish(
-    edit tx,
-    replaced,
-    publication_of(world.model.people[:bo]),
-  ) fails VoidLogin {}
-  expect world.hub.take_news(replaced) fails VoidLogin {}
-  expect world.hub.take_party(replaced) fails VoidLogin {}
-  expect world.hub.missing(replaced) fails VoidLogin {}
+  publication = publication_of(:bo, world.model.people[:bo], false)
+  expect world.level.hub.publish(edit tx, replaced, publication) fails VoidLogin {}
+  expect world.level.hub.take_news(replaced) fails VoidLogin {}
+  expect world.level.hub.take_party(replaced) fails VoidLogin {}
+  expect world.level.hub.missing(replaced) fails VoidLogin {}
   for change in [PartyChange.leave, :join("bo"), :remove("bo")] {
-    expect world.hub.change_party(edit tx, replaced, change) fails VoidLogin {}
+    expect world.level.hub.change_party(edit tx, replaced, change) fails VoidLogin {}
   }
 
-  world.hub.sign_out(edit tx, replaced)
+  world.level.hub.sign_out(edit tx, replaced)
   expect world.notices(:bo).is_empty()
   expect world.notices(:ann).size == 4
 }
@@ -253,12 +257,12 @@ fn troubled_party(members: [Who], troubles: [Trouble]) -> World {
   var world = World()
   for who in members {
     world.model.people[who].party = Set.of(members)
-    world.publish(who)
+    world.level.publish(edit world.model, who, false)
   }
 
   for trouble in troubles {
     world.play(match trouble {
-      :block(who, other) => :relate(who, other, :blocked)
+      :block(who, other) => :change_contact(who, :block, other)
       :hide(who) => :change_look(who, :privacy(:invisible))
       :drop(who) => :disconnect(who)
       :stray(who) => :claim_party(who, [])
@@ -269,13 +273,13 @@ fn troubled_party(members: [Who], troubles: [Trouble]) -> World {
   world
 }
 
-fn split(sender: Who, leaver: Who) -> Step {
+fn split(sender: Who, leaver: Who) -> Move {
   :remove(sender, if leaver == sender { none } else { leaver })
 }
 
 fn World.expect_same_news(edit self, edit other: World, watcher: Who) {
   if not @model.is_online(watcher) { return }
-  expect @last_replies.get(watcher) == other.last_replies.get(watcher)
+  expect @level.last_replies.get(watcher) == other.level.last_replies.get(watcher)
   expect @party_line(watcher) == other.party_line(watcher)
   expect @notices(watcher) == other.notices(watcher)
 }
@@ -318,16 +322,17 @@ test "with a bystander, a split shows nobody who blocked whom" (troubles: Troubl
 // Bo has blocked Cy in one world, and Cy has blocked Bo in the other.
 fn opposite_blocks(start: World) -> (World, World) {
   var one = copy start, other = copy start
-  one.play(:relate(:bo, :cy, :blocked))
-  other.play(:relate(:cy, :bo, :blocked))
+  one.play(:change_contact(:bo, :block, :cy))
+  other.play(:change_contact(:cy, :block, :bo))
   (one, other)
 }
 
-// Takes a step in both of those worlds, and compares all that the other players can see.
-fn World.play_alike(edit self, edit other: World, step: Step) {
-  if step is :relate(:bo, :cy, _) | :relate(:cy, :bo, _) { return }  // The block has to last.
-  @play(step)
-  other.play(step)
+// Makes a move in both of those worlds, unless it could end the block, and compares all that the
+// other players can see.
+fn World.play_alike(edit self, edit other: World, move: Move) {
+  if move is :change_contact(:bo, _, :cy) | :change_contact(:cy, _, :bo) { return }
+  @play(move)
+  other.play(move)
   for watcher in [Who.ann, :di, :eve].filter(who => @model.is_online(who)) {
     @expect_same_news(edit other, watcher)
     expect @missing(watcher) == other.missing(watcher)
@@ -346,11 +351,11 @@ test "any party splits alike, whichever of two members made a block" (troubles: 
   }
 }
 
-test "while a block lasts, nothing that anyone does shows the others who made it" (steps: Steps) {
+test "while a block lasts, nothing that anyone does shows the others who made it" (moves: Moves) {
   members = [Who.bo, :cy, :ann, :di].first_items(each(0, 2, 3, 4))
   starts = opposite_blocks(troubled_party(members, []))
   var one = copy starts.0, other = copy starts.1
-  for step in steps { one.play_alike(edit other, step) }
+  for move in moves { one.play_alike(edit other, move) }
 }
 
 // Whether a blocked companion is skipped depends on the other members, so it mustn't count Cy.
@@ -372,8 +377,11 @@ test "a split doesn't show whether a member is invisible or offline" (troubles: 
 
 test "who is missing agrees with the model, whatever the party's troubles" (troubles: Troubles) {
   var world = troubled_party(Who.all, troubles)
-  world.play(:relate(:bo, :ann, none))
-  world.play(:relate(:ann, :cy, none))
+  for action in [Action.unblock, :unfriend] {
+    world.play(:change_contact(:bo, action, :ann))
+    world.play(:change_contact(:ann, action, :cy))
+  }
+
   world.expect_all_as_modeled()
 }
 

@@ -1,117 +1,95 @@
 // Plays generated histories on the whole broker, and compares every line with the model.
 import server/scenarios { close, power_loss, start, wait }
 import ../contacts { Action }
-import ../model { Group, Look, Model, Person, Who }
+import ../hub { PartyChange }
 import ../main { with_server }
+import ../model { Model, Who }
+import ../moves { Level, Move, play }
 import ./clients { publish, send, sign_in }
 
 with scenarios
 
-type Move =
-  | regroup(Group)  // Each of these publishes the group as their party.
-  | change_look(Who, Look)
-  | keep_party(Who, Look)  // The same, with `party=*`.
-  | join(Who, Who)
-  | remove(Who, Who?)      // With none, they leave.
-  | ask(Who, Action, Who)  // A player who is offline signs in just for this.
-  | disconnect(Who)
-  | reconnect(Who)
-  | power_cut
+type Moves = List<Move> where it.size <= 14
 
-type Moves = List<Move> where it.size <= 12
+// Each player's connection has their name.
+type BrokerLevel { connected: Set<Who> = Set() }
 
-type Game { model: Model = Model() }
+BrokerLevel is Level {
+  fn sign_in(edit self, edit model: Model, who: Who) {
+    play(edit model, edit self, :disconnect(who))
+    sign_in(who.name)
+    @connected.add(who)
+  }
 
-fn publish_line(person: Person, keeps_party: Bool = false) -> Text {
-  publish(
-    party: if keeps_party { "*" } else { person.party.map(who => "{who.name}").join(",") },
-    mode: person.mode.name,
-    version: person.version(),
-    maps: person.maps().join(","),
-    privacy: person.privacy().name,
-  )
+  fn sign_out(edit self, edit model: Model, who: Who) {
+    if @connected.swap_remove(who) { close(who.name) }
+    wait(100ms)
+    check_everyone(edit model)
+  }
+
+  fn restart(edit self) {
+    power_loss()
+    for who in replace(edit @connected, Set()) { close(who.name) }
+    start([])
+  }
+
+  fn publish(edit self, edit model: Model, who: Who, keeps_party: Bool) {
+    person = model.people[who]
+    line = publish(
+      party: if keeps_party { "*" } else { person.party.map(member => "{member.name}").join(",") },
+      mode: person.mode.name,
+      version: person.version(),
+      maps: person.maps().join(","),
+      privacy: person.privacy().name,
+    )
+    request(edit model, who, line, "ok")
+  }
+
+  fn change_party(edit self, edit model: Model, who: Who, change: PartyChange, reply: Text) {
+    line = match change {
+      :join(friend) => "join {friend}"
+      :leave => "leave"
+      :remove(companion) => "remove {companion}"
+    }
+
+    request(edit model, who, line, reply)
+  }
+
+  // A player who is offline signs in just for this.
+  fn change_contact(
+    edit self,
+    edit model: Model,
+    who: Who,
+    action: Action,
+    other: Who,
+    reply: Text,
+  ) {
+    if not model.is_online(who) { sign_in(who.name) }
+    request(edit model, who, "{action.name} {other.name}", reply)
+    request(edit model, who, "friends", model.list_contacts(who, :friend))
+    request(edit model, who, "blocks", model.list_contacts(who, :blocked))
+    if not model.is_online(who) { close(who.name) }
+  }
 }
 
 // The lines that a player is due. One who is offline or hasn't published gets none.
-fn Game.due(edit self, who: Who) -> List<Text> {
-  if not @model.is_online(who) { return [] }
+fn due(edit model: Model, who: Who) -> List<Text> {
+  if not model.is_online(who) { return [] }
   var lines = List<Text>()
-  if @model.due_party(who) is some(line) { lines.push(line) }
-  for (name, answer) in @model.due_notices(who) { lines.push("notice {name} {answer.name}") }
-
+  if model.due_party(who) is some(line) { lines.push(line) }
+  for (name, answer) in model.due_notices(who) { lines.push("notice {name} {answer.name}") }
   lines
 }
 
-fn Game.check_everyone(edit self) {
-  for who in Who.all {
-    if @model.is_online(who) {
-      expect send(who.name, "ping") == (@due(who) + ["ok"]).join("\n")
-    }
+fn check_everyone(edit model: Model) {
+  for who in model.online() {
+    expect send(who.name, "ping") == (due(edit model, who) + ["ok"]).join("\n")
   }
 }
 
-fn Game.request(edit self, who: Who, line: Str, reply: Text = "ok") {
-  expect send(who.name, line) == ([reply] + @due(who)).join("\n")
-  @check_everyone()
-}
-
-fn Game.publish(edit self, who: Who) {
-  if @model.is_online(who) { @request(who, publish_line(@model.people[who])) }
-}
-
-fn Game.disconnect(edit self, who: Who) {
-  if @model.is_online(who) { close(who.name) }
-  @model.set_online(who, false)
-}
-
-fn Game.play(edit self, move: Move) {
-  match move {
-    :regroup(group) => for who in group {
-      @model.people[who].party = Set.of(group)
-      @publish(who)
-    }
-    :change_look(who, look) => {
-      @model.people[who].set_look(look)
-      @publish(who)
-    }
-    :keep_party(who, look) => if @model.is_online(who) {
-      @model.people[who].set_look(look)
-      @request(who, publish_line(@model.people[who], keeps_party: true))
-    }
-    :join(who, friend) => if @model.is_online(who) {
-      reply = @model.join(who, friend)
-      @request(who, "join {friend.name}", reply)
-    }
-    :remove(who, companion) => if @model.is_online(who) {
-      reply = @model.remove(who, companion)
-      @request(who, if companion is some(other) { "remove {other.name}" } else { "leave" }, reply)
-    }
-    :ask(who, action, other) => {
-      if not @model.is_online(who) { sign_in(who.name) }
-      reply = @model.change_contact(who, action, other)
-      @request(who, "{action.name} {other.name}", reply)
-      @request(who, "friends", @model.list_contacts(who, :friend))
-      @request(who, "blocks", @model.list_contacts(who, :blocked))
-      if not @model.is_online(who) { close(who.name) }
-    }
-    :disconnect(who) => {
-      @disconnect(who)
-      wait(100ms)
-      @check_everyone()
-    }
-    :reconnect(who) => {
-      @play(:disconnect(who))
-      sign_in(who.name)
-      @model.set_online(who, true)
-      @publish(who)
-    }
-    :power_cut => {
-      power_loss()
-      for who in Who.all { @disconnect(who) }
-      start([])
-      for who in Who.all { @play(:reconnect(who)) }
-    }
-  }
+fn request(edit model: Model, who: Who, line: Str, reply: Text) {
+  expect send(who.name, line) == ([reply] + due(edit model, who)).join("\n")
+  check_everyone(edit model)
 }
 
 // The model knows nothing of a player who is invisible, or of who blocked whom, beyond what the
@@ -119,20 +97,20 @@ fn Game.play(edit self, move: Move) {
 test "every line that the broker sends is the one that the model expects" (moves: Moves) {
   set_time_limit(120s)
   with_server(() => {
-    var game = Game {}
+    var model = Model(), level = BrokerLevel {}
     for who in Who.all {
       sign_in(who.name)
-      for friend, _ in game.model.people[who].relations {
+      for friend, _ in model.people[who].relations {
         expect send(who.name, "friend {friend.name}") == "ok"
       }
 
       close(who.name)
     }
 
-    for who in Who.all { game.play(:reconnect(who)) }
+    for who in Who.all { play(edit model, edit level, :reconnect(who)) }
     for move in moves {
-      game.play(move)
-      for who in game.model.online() { expect send(who.name, "missing") == game.model.missing(who) }
+      play(edit model, edit level, move)
+      for who in model.online() { expect send(who.name, "missing") == model.missing(who) }
     }
   })
 }

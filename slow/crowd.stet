@@ -1,11 +1,9 @@
 // Has a crowd of mutual friends arrive together and then leave together, as when a proxy restarts,
-// and checks that none is dropped or left online. Saving their friends takes a few minutes. It's
-// run as short_of_memory.stet is.
+// and checks that none is dropped or left online. Saving their friends takes a few minutes.
 import tasks
-import ../test/support/broker { name_of, sign_in, with_broker }
+import ../test/support/broker { name_of, presence, sign_in, with_broker }
 
 const players = 1001
-const presence = "publish party= mode=raid version=1 maps=dust privacy=open"
 
 fn befriend_everyone(player: Int) {
   others = List.filled_by(players, i => i).filter(other => other != player)
@@ -15,7 +13,7 @@ fn befriend_everyone(player: Int) {
 
 fn come_and_go() {
   var crowd = List.filled_by(players, player => sign_in(player))
-  tasks.each(edit crowd, (_, client) => client.request([presence, "ping"]))
+  tasks.each(edit crowd, (_, client) => client.request([presence(), "ping"]))
 }
 
 fn play() {
@@ -24,7 +22,7 @@ fn play() {
   _ = tasks.sleep(10s)
 
   var watcher = sign_in(0)
-  watcher.request([presence])
+  watcher.request([presence()])
   for friend in 1..players { watcher.await_line("notice {name_of(friend)} offline") }
 }
 

@@ -1,8 +1,7 @@
 // Has players fall silent while their friends keep changing, and checks that each goes offline a
-// minute later. Real sockets hold far more unread notices than a scene's do. It's run as
-// short_of_memory.stet is.
+// minute later. Real sockets hold far more unread notices than a scene's do.
 import tasks
-import ../test/support/broker { Client, name_of, sign_in, with_broker }
+import ../test/support/broker { Client, name_of, presence, sign_in, with_broker }
 
 // Each of the first players has this many of the fans as friends. All but the reader freeze.
 const fans_of: List<Size> = [0, 50, 100, 50]
@@ -11,10 +10,6 @@ const watcher = 4
 const first_fan = 5
 const players = first_fan + 100
 
-fn presence(version: Int) -> Text {
-  "publish party= mode=raid version={version} maps=dust privacy=open"
-}
-
 fn friends_of(player: Int) -> List<Int> {
   fans = fans_of.get(player) else return List.filled_by(fans_of.size, star => star)
   List.filled_by(fans, i => first_fan + i) + [watcher]
@@ -22,14 +17,14 @@ fn friends_of(player: Int) -> List<Int> {
 
 fn arrive(player: Int) -> Client {
   var client = sign_in(player)
-  client.request(friends_of(player).map(friend => "friend {name_of(friend)}") + [presence(1)])
+  client.request(friends_of(player).map(friend => "friend {name_of(friend)}") + [presence()])
   client
 }
 
 fn keep_changing(edit fan: Client) {
   for turn in 1..=250 {
     _ = tasks.sleep(250ms)
-    fan.request([presence(1 + turn % 2)])
+    fan.request([presence(version: 1 + turn % 2)])
   }
 }
 

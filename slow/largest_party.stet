@@ -1,8 +1,7 @@
 // Joins and splits a party of 16, whose members each have 900 friends of their own online, and
-// checks that all of those are told. It needs 20,000 open files, and is run as short_of_memory.stet
-// is.
+// checks that all of those are told. It needs 20,000 open files.
 import tasks
-import ../test/support/broker { Client, name_of, sign_in, with_broker }
+import ../test/support/broker { Client, name_of, presence, sign_in, with_broker }
 
 const members = 16
 const half = members / 2
@@ -17,8 +16,7 @@ fn friends_of(player: Int) -> List<Int> {
 
 fn presence_of(player: Int) -> Text {
   size = if player < members { half } else { 0 }
-  party = List.filled_by(size, i => name_of(player - player % half + i)).join(",")
-  "publish party={party} mode=raid version=1 maps=dust privacy=open"
+  presence(party: List.filled_by(size, i => name_of(player - player % half + i)))
 }
 
 // Sends requests, and checks that the fans of the members in `from..to` are each given the answer.

@@ -1,6 +1,5 @@
 // Fills the built broker's store with friends, and checks that a player can still block and
-// unfriend once it has no room for more. It takes a minute or two, and is run as
-// short_of_memory.stet is.
+// unfriend once it has no room for more. It takes a minute or two.
 import ../test/support/broker { Client, name_of, sign_in, try_sign_in, with_broker }
 
 const players = 10_000

@@ -1,7 +1,6 @@
 // Fills the built broker's memory, and checks that a player who leaves is still seen to. It takes
-// a minute or two. Run it in an empty folder, with PROGRAM and PORT set as for the scripts in
-// test/.
-import ../test/support/broker { Client, name_of, sign_in, try_sign_in, with_broker }
+// a minute or two.
+import ../test/support/broker { Client, name_of, presence, sign_in, try_sign_in, with_broker }
 
 const players = 20_000
 
@@ -11,10 +10,6 @@ const hider = watchers
 const leaver = watchers + 1
 const cast_size = watchers + 2
 const fillers = 7
-
-fn presence(privacy: Str) -> Text {
-  "publish party= mode=raid version=1 maps=dust privacy={privacy}"
-}
 
 // Returns false if the broker had no room for them. It may then refuse them, or drop the client.
 fn add_contacts(edit client: Client, action: Str, count: Size) -> Bool {
@@ -52,21 +47,21 @@ fn check_leaving(edit cast: List<Client>) {
   _ = cast.remove(leaver)
   for watcher in 0..watchers { cast[watcher].await_line("notice {name_of(leaver)} offline") }
 
-  cast[hider].request([presence("invisible")])
+  cast[hider].request([presence(privacy: "invisible")])
   for watcher in 0..watchers { cast[watcher].await_line("notice {name_of(hider)} offline") }
 }
 
 fn play() {
   var cast = List.filled_by(cast_size, player => sign_in(player))
   for player in [hider, leaver] {
-    cast[player].request(List.filled_by(watchers, i => "friend {name_of(i)}") + [presence("open")])
+    cast[player].request(List.filled_by(watchers, i => "friend {name_of(i)}") + [presence()])
   }
 
   for watcher in 0..watchers {
     cast[watcher].request([
       "friend {name_of(hider)}",
       "friend {name_of(leaver)}",
-      presence("open"),
+      presence(),
       "ping",
     ])
   }

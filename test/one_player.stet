@@ -1,19 +1,18 @@
 // Checks that one player who signs in over and over can't take every connection from the others.
 import tasks
-import ./support/broker { Client, name_of, sign_in, with_broker }
+import ./support/broker { Client, name_of, presence, sign_in, with_broker }
 
 // With this much memory, the broker has room for 64 connections.
 const memory = "64M"
-const presence = "publish party= mode=raid version=1 maps=dust privacy=open"
 
 fn play() {
   var first = sign_in(0), flood = List<Client>()
-  first.request(List.filled(50, presence))
+  first.request(List.filled(50, presence()))
 
   // Each of these has to wait its turn to publish, and is replaced as it waits.
   for _ in 0..100 {
     var client = broker.connect()
-    client.send(["hello token-of-{name_of(0)}", presence])
+    client.send(["hello token-of-{name_of(0)}", presence()])
     flood.push(client)
     _ = tasks.sleep(5ms)
   }

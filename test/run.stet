@@ -3,7 +3,7 @@
 // There are 1,000 players in parties of 8, and one more party of 8, whose members each have all of
 // them as friends, and 1,000 blocks. Every list of maps is as long as it may be.
 import tasks
-import ./support/broker { Client, name_of, sign_in, with_broker }
+import ./support/broker { Client, name_of, presence, sign_in, with_broker }
 
 const party_size = 8
 const fans = 1000
@@ -12,10 +12,10 @@ const players = party_size + fans
 // The player's party shares all of its maps, but has only the last in common with the other side.
 fn presence_of(player: Int, privacy: Str) -> Text {
   first = player - player % party_size
-  party = List.filled_by(party_size, i => name_of(first + i)).join(",")
+  party = List.filled_by(party_size, i => name_of(first + i))
   side = if player < party_size { "a" } else { "b" }
   maps = List.filled_by(255, i => "{side}{i.zero_pad(63)}").join(",")
-  "publish party={party} mode=raid version=1 maps={maps},dust privacy={privacy}"
+  presence(party: party, maps: "{maps},dust", privacy: privacy)
 }
 
 fn contacts_of(player: Int) -> List<Text> {
@@ -42,8 +42,7 @@ fn check_party(edit clients: List<Client>, size: Size) {
 // The member who was removed lists all the others again. Only the first party are his friends.
 fn ask_who_is_missing(edit clients: List<Client>) {
   asker = 2 * party_size - 1
-  party = List.filled_by(asker, i => name_of(i)).join(",")
-  clients[asker].request(["publish party={party} mode=raid version=1 maps=dust privacy=open"])
+  clients[asker].request([presence(party: List.filled_by(asker, i => name_of(i)))])
 
   reasons = List.filled_by(asker, i => {
     "{name_of(i)}={if i < party_size { "elsewhere" } else { "offline" }}"

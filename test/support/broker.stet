@@ -8,6 +8,16 @@ import server/listener
 // Every name is as long as it may be.
 pub fn name_of(player: Int) -> Text { "p{player.zero_pad(31)}" }
 
+// A `publish` line, in the one mode that `with_broker` gives the broker.
+pub fn presence(
+  party: [Text] = [],
+  version: Int = 1,
+  maps: Str = "dust",
+  privacy: Str = "open",
+) -> Text {
+  "publish party={party.join(",")} mode=raid version={version} maps={maps} privacy={privacy}"
+}
+
 fn free_port() -> net.Port { settings.port("PORT") else panic("PORT isn't set") }
 
 pub fn with_broker<E>(players: Size, memory: Setting, work: fn() fails E) {

@@ -11,20 +11,13 @@ const leaver = watchers + 1
 const cast_size = watchers + 2
 const fillers = 7
 
-// Returns false if the broker had no room for them. It may then refuse them, or drop the client.
-fn add_contacts(edit client: Client, action: Str, count: Size) -> Bool {
-  lines = List.filled_by(count, i => "{action} {action}-{i.zero_pad(25)}")
-  replies = client.replies_to(lines) catch :aborted { return false }
-  replies.all(reply => reply == "ok")
-}
-
 // Returns the clients that filled it last, which hold some of that memory.
 fn fill_memory(edit cast: List<Client>) -> List<Client> {
   // The broker stops signing players in some way short of its limit, so a few sign in beforehand.
   var early = List.filled_by(fillers, i => sign_in(cast_size + i))
   for player in cast_size + fillers..players {
     var client = try_sign_in(player) else break
-    _ = add_contacts(edit client, "block", 50)
+    _ = client.add_contacts("block", 50)
     if player % 100 == 0 {
       for edit idle in early { idle.request(["ping"]) }
       for edit idle in cast { idle.request(["ping"]) }
@@ -33,8 +26,8 @@ fn fill_memory(edit cast: List<Client>) -> List<Client> {
 
   var is_full = false
   for edit client in early {
-    if not add_contacts(edit client, "block", 1000)
-        or not add_contacts(edit client, "friend", 1000) {
+    if client.add_contacts("block", 1000) is not :enough
+        or client.add_contacts("friend", 1000) is not :enough {
       is_full = true
     }
   }

@@ -89,3 +89,15 @@ pub fn Client.replies_to(edit self, lines: [Text]) -> List<Text> {
 pub fn Client.request(edit self, lines: [Text]) {
   if @replies_to(lines).first_where(reply => reply != "ok") is some(reply) { panic("got {reply}") }
 }
+
+// When memory is short, the broker may refuse a change of contacts, or drop the client.
+pub type Room = enough | refused | dropped
+
+// Sends `friend` or `block` for that many names, numbered from `first`. None is a player's.
+pub fn Client.add_contacts(edit self, action: Str, count: Size, first: Int = 0) -> Room {
+  lines = List.filled_by(count, i => "{action} {action}-{(first + i).zero_pad(25)}")
+  replies = @replies_to(lines) catch :aborted { return :dropped }
+  refusal = replies.first_where(reply => reply != "ok") else return :enough
+  if refusal != "error try_again" { panic("got {refusal}") }
+  :refused
+}

@@ -30,7 +30,7 @@
   and the others take me off their lists.
 - A player who was removed may join again at once, unless privacy or a block keeps them out.
 - A player stays on their companions' lists when they go offline, go invisible or are blocked.
-- A `party` line names every member, whether or not they're the reader's friend.
+- A `party` line names every member in order of name, whether or not they're the reader's friend.
 - `party=*` keeps the party that the player has when the `publish` is carried out, after any wait
   for its turn. It doesn't keep the mode, so it can replace one that a join gave them.
 
@@ -54,7 +54,7 @@
   whether or not there's such a player.
 - `friend` is refused for someone I've blocked, and `unblock` doesn't restore the friendship.
 - `block` and `unfriend` may use space that the store keeps in reserve, so they still work once it
-  has no room for another `friend`.
+  has no room for another `friend`. `unfriend` and `unblock` never get `error too_many`.
 - A change that got no reply counts if it was saved.
 - A connection does nothing else while it saves a change. It gets no notices or `party` lines, and a
   later request or a disconnect isn't seen until the save ends, or the player signs in again.
@@ -77,7 +77,8 @@
 - A replaced connection's waiting requests are dropped. A change of contacts that it had begun to
   save is finished before any on the new connection. It then has a second to send what's left.
 - The minute of silence starts at sign-in, and a request that's refused starts it again too. Part of
-  a line doesn't.
+  a line doesn't. Nor does a request that hasn't been read, because its client is too far behind
+  with what it's being sent.
 
 ### Limits
 - A name is 1 to 32 lower-case letters, digits, dots, dashes or underscores. The broker won't start

@@ -1,17 +1,74 @@
 # Friends You Can Join
 
-A game presence broker. Clients publish their party, mode, version, maps and privacy over TCP. For
-each player, it works out which friends' parties have room for them and their companions, and sends
-a notice when an answer changes. One request then joins a whole party to a friend's.
+This is a server, called the broker, that lets a game's friends list show whom a player can play
+with right now. Each game client connects over TCP and publishes its player's party, mode, version,
+maps and privacy. For each player, the broker works out which friends' parties have room for them
+and their companions, and sends a notice when an answer changes. One request then joins a whole
+party to a friend's.
+
+## Trying it
+Run these commands in bash, from the top of the project. They build the broker, give two players a
+secret token each, and start it in the background. It logs a few notes, and then prints
+`listening on 127.0.0.1:7000`.
+
+```bash
+stet build
+for name in ann bo; do echo "$name 0 $(od -An -N16 -tx1 /dev/urandom | tr -d ' ')"; done > tokens
+tmp/main --listen 127.0.0.1:7000 --tokens tokens &
+broker=$!
+sleep 2
+```
+
+Now Ann and Bo connect, make each other friends and publish, and Ann joins Bo. `say` sends a line
+for one of them, and prints what each then gets. Paste all of this at once, since a new connection
+has only 10 seconds to say `hello`.
+
+```bash
+exec {ann}<>/dev/tcp/127.0.0.1/7000 {bo}<>/dev/tcp/127.0.0.1/7000
+token() { awk -v name="$1" '$1 == name { print $3 }' tokens; }
+say() {
+  echo "$2" >&"${!1}"
+  for player in ann bo; do
+    while read -r -t 0.3 -u "${!player}" line; do echo "$player gets: $line"; done
+  done
+}
+
+say ann "hello $(token ann)"
+say bo "hello $(token bo)"
+say ann "friend bo"
+say bo "friend ann"
+say ann "publish party= mode=duo version=1.4 maps=dust,port privacy=open"
+say bo "publish party= mode=squad version=1.4 maps=dust privacy=open"
+say ann "join bo"
+kill $broker
+```
+
+It prints the lines below. Bo seems offline until he publishes. Then each sees that the other is
+joinable, and after the `join` they're one party, in Bo's mode.
+
+```text
+ann gets: ok ann
+bo gets: ok bo
+ann gets: ok
+bo gets: ok
+ann gets: ok
+ann gets: notice bo offline
+ann gets: notice bo joinable
+bo gets: ok
+bo gets: notice ann joinable
+ann gets: ok
+ann gets: party ann,bo squad
+ann gets: notice bo together
+bo gets: party ann,bo squad
+bo gets: notice ann together
+```
 
 ## Running it
-Build it with `stet build`. Then give each player a line in a file of tokens, and start it:
+`--listen` is the address that clients connect to, and `--tokens` is a file with a line for each
+player. The tokens are read at startup, and their `0` isn't used. `--data` is the folder where
+friends and blocks are saved, which is `data` by default. `--modes` gives each mode's number of
+places, and replaces the default of `solo=1,duo=2,trio=3,squad=4`.
 
-    for name in ann bo; do echo "$name 0 $(od -An -N16 -tx1 /dev/urandom | tr -d ' ')"; done > tokens
-    tmp/main --listen 127.0.0.1:7000 --tokens tokens --data data --modes solo=1,duo=2,trio=3,squad=4
-
-`--data` is where friends and blocks are saved, and `--modes` gives each mode's number of places.
-The values above are their defaults. The tokens are read at startup, and their `0` isn't used.
 There's no TLS, so put a TLS proxy in front of a broker that's reached over the Internet. Everyone's
 friends and blocks are also held in memory, and should fit in half of the limit, `STET_MEMORY`.
 
@@ -21,18 +78,7 @@ A low limit on open files may allow fewer.
 
 ## The protocol
 Each request is a line, and gets one line in reply. Notices and `party` lines can come between
-replies. Here Ann (`>` is what she sends) watches as Bo signs in, makes her his friend, and
-publishes a squad and then a solo game:
-
-    > hello ANNS_TOKEN
-    ok ann
-    > friend bo
-    ok
-    > publish party= mode=duo version=1.4 maps=dust,port privacy=open
-    ok
-    notice bo offline
-    notice bo joinable
-    notice bo full
+replies.
 
 | Request | What it does |
 |-|-|
@@ -105,113 +151,86 @@ A change of friends or blocks may get `error yourself`, `error blocked_by_you`, 
 `bad_command`, `bad_name`, `bad_fields`, `bad_party`, `bad_mode`, `bad_version`, `bad_maps` or
 `bad_privacy`. NOTES.md has the limits.
 
-## What's proved
-The *hub* is the broker's record of who is signed in, and the *store* keeps friends and blocks on
-disk. The rules for answers, parties, missing companions and notices are proved of the hub. Turning
-its results into lines, and sending them, is only tested.
+## What's proved, and what's only tested
+The *hub* is the broker's record of who is signed in. These rules are proved of what it works out:
 
-**Answers.**
-- If the answer is `joinable`, everyone on both parties' lists has a place and the same version,
-  they all own some one map, and none of them has blocked another.
-- Take a friend in another party who isn't shown as `offline`, with every member of both parties
-  there. The answer is `joinable` whenever all of that holds and privacy allows it. Any block among
-  them gives `unavailable`, as a closed party does, whoever blocked whom and whatever else is wrong.
-  `full`, `version` and `maps` are only given when they're true.
-- A player's answer is `offline` unless they're visible and have made the watcher their friend.
-- Answers use the latest presence and contacts that the hub has been given.
-- A replaced connection can't publish, change a party, or sign the new one out.
+- A friend's answer is the one in the table above. So a party is `joinable` only if everyone fits,
+  can play together and has blocked none of the others.
+- A `join`, `leave` or `remove` changes just the lists and modes described above, all at once, or is
+  refused for a reason given above and changes nothing.
+- `missing` names exactly the companions described above.
+- Whenever a connection asks for notices, it gets one for each changed answer, and no others.
+- A player's notices, and their replies to those four requests, are the same whether one other
+  player is offline, is invisible or has blocked them.
+- Which of two players made a block changes nobody else's notices or `missing`, no `party` line, and
+  no reply to `join`, `leave` or `remove`.
 
-**Parties.**
-- A `join`, `leave` or `remove` is a single change, made as the connection's own player, and gets
-  `ok` only if it was carried out.
-- It's refused exactly when one of the refusals above applies, for the first such reason, and then
-  nothing changes. So a visible player can join exactly those whose answer is `joinable`.
-- After a join, everyone in both parties lists the combined party, in order of name. It fits each
-  one's mode, they have one version and a map in common, and none of them has blocked another.
-- A request changes only the lists described above, and the newcomers' modes. Each player whose list
-  changes is due a `party` line, with their latest party and mode. Nobody else becomes due one.
-- Say that a visible companion lists the sender's party, and has no block with the sender. Then a
-  `leave` or a `remove` skips neither that companion nor anyone who has no block with them.
-- Nobody is moved by a player who has blocked them, unless another member is visible, lists the same
-  party and hasn't blocked them. Had the blocker been offline, some other member could have made a
-  request that gave them the same list and mode, and a `party` line.
-- The reply is the same whether some other player is offline, is invisible or has blocked the
-  sender. So are everyone else's lists, modes and `party` lines.
-- A `publish` changes nobody else's list, and with `party=*` it keeps the player's own.
+It's also proved that a connection signs in, publishes and saves only as the owner of its token,
+that a change of contacts gets `ok` only if it was saved, and that only saving a player's `unblock`
+removes their block.
 
-**Missing companions.**
-- `missing` names exactly the companions described above, with those reasons. It's refused only
-  before the first `publish`, or once the connection has been replaced or signed out.
-- While it names anyone, none of the asker's friends has the answer `joinable`.
-- Nobody is `elsewhere` unless they're visible and have made the asker their friend.
-- The reply is the same whether some other player is offline, is invisible, has blocked the asker,
-  or lists another party and hasn't made the asker their friend.
-- A connection asks only as its own player, and working out the reply changes nothing.
+The proofs about secrets compare two situations that differ in just one player or one block, for one
+request at a time. No proof rules out a panic, as when memory runs short. They take the libraries'
+word for tables, the store and checking a token, and that changes to the hub happen whole and one at
+a time.
 
-**Notices.**
-- Each time a connection asks the hub for notices, it gets one for each friend whose answer differs
-  from the last that it was given, and for nobody else, in order of name.
-- A watcher's notices are the same whether some other player is offline, is invisible or has blocked
-  the watcher. That includes the notices about that player's companions.
+Everything else is only tested. That includes:
 
-**Who blocked whom.** Take two situations that differ only in which of two players made a block.
-- Everyone else gets the same notices in both, and the same reply to `missing`.
-- A `join`, `leave` or `remove`, whoever sends it, gets the same reply and makes the same `party`
-  lines due. Afterward, the two situations still differ only in who made the block.
+- reading each line, acting on just what it asks, and writing and sending the results in order
+- waking a connection for its news, and its record of what it has already sent
+- that whole histories, and the replies to other requests, keep those secrets (how long a reply
+  takes can differ, as NOTES.md says)
+- what clients get when several act at once, or when a connection is replaced
+- that a block survives a crash or a stopped connection
+- that a player goes offline after a silent minute, or however else their connection ends
+- the limits, the pace of requests, memory, and that the saved files are private.
 
-**Blocks and sign-in.**
-- Saving a change touches only what that player has said about that one other. Only saving their
-  `unblock` removes their block, and only saving their `friend` makes a friend. That a connection
-  saves nothing but the change that was asked for is only tested.
-- No single change to the store turns a block into a friendship, or lifts one along with anything
-  else. The store also checks those two as it runs.
-- A change of contacts gets `ok` only if it was saved. The hub is given exactly the saved contacts
-  at sign-in, and after each change that wasn't refused, even if the store failed.
-- The rules for contacts refuse to block another player only once there are 1,000 blocks, and never
-  refuse to unfriend or unblock one. Saving can still fail, but `block` and `unfriend` may use space
-  that the store keeps in reserve.
-- A connection signs in, publishes and saves only as the owner of the token that it gave.
-- After a request has waited its turn, it's carried out only if a check finds that its connection
-  hasn't been replaced.
-- A `publish` gets `ok` only once the hub has that presence.
+## Running the checks
+`stet prove` checks the proofs, and `stet test --scripts` runs the tests and the scripts in test/.
 
-**Where the proofs stop.**
-- Each rule that says "the same whether" compares two situations that differ in just that player.
-- The rules about who blocked whom cover one request at a time. That whole histories look alike,
-  with their other requests and sign-ins, is only tested.
-- The proofs don't rule out a panic, as when memory runs short. They take the libraries' word for
-  tables, the store and checking a token, and that changes to the hub happen whole and one at a
-  time.
+The scripts in slow/ take from one to several minutes each, so that leaves them out. They try the
+built broker with its memory or its store full, with 1,000 mutual friends, with a party that 14,400
+players watch, and with clients that freeze. Each needs an empty folder, the broker's path in
+`PROGRAM` and a free port in `PORT`, and slow/largest_party.stet needs 20,000 open files. This runs
+them all:
 
-## What's only tested
-- Parsing a line, carrying out each valid request, and writing out refusals, parties, missing
-  companions and notices as lines, in the right order.
-- That the reply to `missing` is in order of name, and follows the notices that agree with it.
-- What clients get when several ask to join at once.
-- That a connection is woken for its news and keeps its own record of what it has sent, and that a
-  player goes offline however their connection ends.
-- That a silent player goes offline after a minute, whether or not they read what they're sent.
-- That the replies to other requests give away no block or invisible player, and that an invisible
-  player's changes wake nobody else. How long a reply takes can differ (see NOTES.md).
-- That a confirmed block survives a crash, and an `unblock` on a connection that's being replaced.
-- That a change which is saved after its connection was stopped still reaches the hub.
-- That a replaced connection ends promptly, and that a change fits in its connection's memory.
-- The limits, the pace of requests and sign-ins, and that other users of the machine can't read the
-  saved files.
-
-Generated histories compare the hub's notices, and every line that the whole broker sends, with a
-separate model. Others compare a world where a player is invisible with one where she has left, and
-two worlds in which a block goes opposite ways.
-
-Scripts run the built broker at its limits, and (in slow/) with its memory and its store full, with
-1,000 mutual friends who come and go together, with a party of 16 that 14,400 players watch, and
-with clients that freeze while their friends keep changing.
+```bash
+stet build
+project=$PWD
+for script in slow/*.stet; do
+  stet build "$script" --dev -o tmp/slow &&
+    (cd "$(mktemp -d)" && PROGRAM="$project/tmp/main" PORT=7100 "$project/tmp/slow") ||
+    echo "$script FAILED"
+done
+```
 
 ## The code
-`joining` decides between two parties, and `directory` finds those parties among the visible
-players, or who is missing from one. `hub` holds the sessions, with `marks` for the answers that a
-change may affect, and `board` drops those that turn out the same. `notices` joins the hub to a
-board, and has the proofs about what a watcher is told, whose lemmas are in src/proofs/. `parties`
-is the part of the hub that joins and splits parties. `contacts` and `saved` keep friends and
-blocks. `talk` runs a connection, with `protocol` and `publishing` to parse its lines, `pace` to
-slow a flood and `silence` to time a client that has gone quiet.
+These modules are in src/.
+
+| Modules | What they do |
+|-|-|
+| `main`, `modes` | They read the options, and start the broker. |
+| `connections`, `silence` | They sign a player in, and have each way in which a connection ends. |
+| `talk`, `pace` | They run a connection's loop of requests and notices, and slow a flood. |
+| `protocol`, `publishing`, `replies` | They parse a request, carry it out and word its reply. |
+| `saving`, `saved`, `contacts` | `saving` takes a change of contacts to the store and then to the hub. `saved` is the store, and `contacts` has the rules. |
+| `hub`, `parties`, `marks` | They hold the sessions, join and split parties, and mark the answers that a change may affect. |
+| `directory`, `joining` | They find two parties among the visible players, or who is missing from one, and decide whether one may join the other. |
+| `notices`, `board` | They turn the hub's news into lines, and drop the answers that turn out the same. |
+| `players`, `names` | They have the types that the rest share. |
+
+A claim stands on the function that it's about. src/spec/ has the words that the claims of
+`joining`, `directory`, `hub` and `parties` use. Every lemma is in src/proofs/:
+
+| Where | What it shows |
+|-|-|
+| in_step/ | A watcher is told every change, and nothing else. |
+| hidden_player/ | A player who is offline, is invisible or has blocked you looks the same in each case. |
+| block_direction/ | Party requests, and what other players are told, are the same whichever of two players made a block. |
+| parties.stet | A join makes a sound party, and a split doesn't show a blocked companion that their blocker is there. |
+
+A module's own tests are beside it. src/scenes/ runs the whole broker on a simulated network, disk
+and clock, with a file for each subject and the shared helpers in clients.tests. Generated histories
+are made of the moves in src/moves.tests, and are compared with the model in src/model.tests, both
+on a bare hub (src/hub.tests) and on the whole broker (src/scenes/histories.tests). The scripts in
+test/ and slow/ share test/support/broker.stet.

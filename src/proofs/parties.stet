@@ -11,8 +11,6 @@ proof fn joinable_parties_are_whole(live: Hub, asker: Player, host: Player) {
   claim asker.presence.party != host.presence.party
   claim every name in asker.presence.party { live.lists(name, asker.presence.party) }
   claim every name in host.presence.party { live.lists(name, host.presence.party) }
-
-  unfold live.directory.true_answer(asker, host.name)
 }
 
 proof fn joining_makes_a_sound_party(before: Hub, after: Hub, asker: Player, friend: Name) {

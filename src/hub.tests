@@ -166,6 +166,17 @@ test "a party request agrees with the model, whatever has become of the companio
   }
 }
 
+// Generated histories seldom come back to the same pair of players.
+test "any three changes to one contact agree with the model" {
+  var world = World()
+  world.play(:regroup(each([], [:ann, :bo], [:bo, :cy])))
+  world.expect_all_as_modeled()
+  for _ in 0..3 {
+    world.play(:change_contact(:ann, each(Action.all), :bo))
+    world.expect_all_as_modeled()
+  }
+}
+
 // No one move does this, but the hub can fall behind the store and get two changes at once.
 test "the hub follows a block that becomes a friendship in one change" {
   var world = World()
